@@ -1,0 +1,98 @@
+// Describes a matrix, and turns the names that scripts use into its relays.
+
+import ./routing { Relay, Routing }
+
+// A path from the source on a row to whatever is on a column.
+pub data Connection { row: Text, column: Text }
+
+pub type LayoutError =
+  | repeated_row(Text)
+  | repeated_column(Text)
+  | settle_time_not_positive
+  | rated_life_not_positive
+
+LayoutError is Shown {
+  fn text(self) -> Text {
+    match self {
+      :repeated_row(name) => "two rows are named {name}"
+      :repeated_column(name) => "two columns are named {name}"
+      :settle_time_not_positive => "the settle time has to be more than zero"
+      :rated_life_not_positive => "the rated life has to be at least one closure"
+    }
+  }
+}
+
+// Why a set of connections can't be made.
+pub type Refusal = unknown_row(Text) | unknown_column(Text) | two_sources(Connection, Connection)
+
+Refusal is Shown {
+  fn text(self) -> Text {
+    match self {
+      :unknown_row(name) => "no row is named {name}"
+      :unknown_column(name) => "no column is named {name}"
+      :two_sources(a, b) => "{a.row} and {b.row} can't both be connected to {a.column}"
+    }
+  }
+}
+
+pub type Layout {
+  pub readonly rows: List<Text>,
+  pub readonly columns: List<Text>,
+  pub readonly settle_time: Duration,
+  pub readonly rated_life: Int,
+  row_numbers: Map<Text, Int>,
+  column_numbers: Map<Text, Int>,
+}
+
+// `rows` and `columns` name all of the matrix's lines, in the device's order. `settle_time` is how
+// long a relay takes to finish moving, and `rated_life` is how many closures it's rated for.
+pub fn Layout.new(rows: [Text], columns: [Text], settle_time: Duration, rated_life: Int) -> Layout
+    fails LayoutError {
+  if settle_time <= 0s { fail LayoutError.settle_time_not_positive }
+  if rated_life <= 0 { fail LayoutError.rated_life_not_positive }
+
+  row_numbers = number_names(rows, name => :repeated_row(name))
+  column_numbers = number_names(columns, name => :repeated_column(name))
+  Layout { rows, columns, settle_time, rated_life, row_numbers, column_numbers }
+}
+
+fn number_names(names: [Text], repeated: fn(Str) -> LayoutError) -> Map<Text, Int> {
+  var numbers = Map<Text, Int>()
+  for index, name in names {
+    if numbers.has(name) { fail repeated(name) }
+    numbers[name] = index + 1
+  }
+
+  numbers
+}
+
+// Returns the relay that makes a connection.
+pub fn Layout.relay(self, connection: Connection) -> Relay fails Refusal {
+  Connection { row, column } = connection
+  Relay {
+    row: @row_numbers.get(row) else fail Refusal.unknown_row(row),
+    column: @column_numbers.get(column) else fail Refusal.unknown_column(column),
+  }
+}
+
+// Returns the connection that one of this matrix's relays makes.
+pub fn Layout.connection(self, relay: Relay) -> Connection {
+  require 1 <= relay.row <= @rows.size, 1 <= relay.column <= @columns.size
+
+  Connection { row: @rows[relay.row - 1], column: @columns[relay.column - 1] }
+}
+
+// The connections are a set, so it does no harm to list one twice.
+pub fn route(layout: Layout, connections: [Connection]) -> Routing fails Refusal {
+  var routing = Routing()
+  for connection in connections {
+    relay = layout.relay(connection)
+    if routing.source_of(relay.column) is some(row) and row != relay.row {
+      fail Refusal.two_sources(layout.connection(Relay { ..relay, row }), connection)
+    }
+
+    routing.put(relay)
+  }
+
+  routing
+}

@@ -1,0 +1,29 @@
+// The relays of a matrix, and the sets of them that are safe to close together.
+
+// The relay that joins a row to a column. Both are numbered from 1, as on the device.
+pub data Relay { row: Int, column: Int }
+
+// A set of closed relays. Each row is a source, so a column has room for only one.
+pub type Routing { row_by_column: Map<Int, Int> = Map() }
+
+pub fn Routing.new() -> Routing {
+  claim every relay: Relay { not result.has(relay) }
+
+  Routing {}
+}
+
+// Returns the row that's connected to a column.
+pub fn Routing.source_of(self, column: Int) -> Int? { @row_by_column.get(column) }
+
+pub fn Routing.has(self, relay: Relay) -> Bool { @source_of(relay.column) == relay.row }
+
+// Adds a relay, in place of any other on its column.
+pub fn Routing.put(edit self, relay: Relay) { @row_by_column[relay.column] = relay.row }
+
+// Lists the relays, in the order that their columns were added.
+pub fn Routing.relays(self) -> List<Relay> {
+  claim every relay: Relay { result.has(relay) == @has(relay) }
+  claim result.all_distinct(relay => relay)
+
+  @row_by_column.map((column, row) => Relay { row, column })
+}
