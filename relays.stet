@@ -4,6 +4,7 @@
 pub module
 
 import ./layout
+import ./plan
 import ./routing
 
 pub type Connection = layout.Connection
@@ -11,3 +12,5 @@ pub type Layout = layout.Layout
 pub type LayoutError = layout.LayoutError
 pub type Refusal = layout.Refusal
 pub type Relay = routing.Relay
+pub type Command = plan.Command
+pub type Step = plan.Step

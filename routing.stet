@@ -27,3 +27,11 @@ pub fn Routing.relays(self) -> List<Relay> {
 
   @row_by_column.map((column, row) => Relay { row, column })
 }
+
+// Lists the relays that `other` doesn't have.
+pub fn Routing.without(self, other: Routing) -> List<Relay> {
+  claim every relay: Relay { result.has(relay) == (@has(relay) and not other.has(relay)) }
+  claim result.all_distinct(relay => relay)
+
+  @relays().filter(relay => not other.has(relay))
+}

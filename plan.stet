@@ -1,0 +1,22 @@
+// Works out the writes that take a matrix from one set of connections to another.
+
+import ./routing { Relay, Routing }
+
+// One write to the device.
+pub type Command = open_all | open(Relay) | close(Relay)
+
+pub type Step = send(Command) | settle
+
+// Every break comes before any make, with a wait between them. A last wait lets the new paths
+// settle before a script uses them. `current` is none if it isn't known which relays are closed.
+pub fn plan(current: Routing?, wanted: Routing) -> List<Step> {
+  routing = current else return phase([:open_all]) + phase(wanted.relays().map(r => :close(r)))
+
+  opens = routing.without(wanted).map(relay => Command.open(relay))
+  closes = wanted.without(routing).map(relay => Command.close(relay))
+  phase(opens) + phase(closes)
+}
+
+fn phase(commands: [Command]) -> List<Step> {
+  if commands.is_empty() { [] } else { commands.map(command => Step.send(command)) + [:settle] }
+}
