@@ -3,6 +3,9 @@
 
 pub module
 
+part device
+
+import io
 import ./layout
 import ./plan
 import ./routing

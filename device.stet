@@ -1,0 +1,36 @@
+// The matrix's device, and the provider that writes to its file.
+
+part of relays
+
+// Write a provider of your own for a matrix that speaks another protocol.
+pub port Device {
+  // A command that fails may or may not have been carried out.
+  send(command: Command) fails DeviceError
+}
+
+pub data DeviceError { reason: Text }
+
+DeviceError is Shown {
+  fn text(self) -> Text { "can't write to the matrix: {@reason}" }
+}
+
+// Sends each command as a line of SCPI. A package can't open a device, so the script does that.
+pub type DeviceFile { file: io.File }
+
+pub fn DeviceFile.new(take file: io.File) -> DeviceFile { DeviceFile { file } }
+
+pub DeviceFile is Device {
+  fn send(self, command: Command) fails DeviceError uses files {
+    @file.add(scpi_line(command)) catch e { fail DeviceError { reason: "{e}" } }
+  }
+}
+
+// `open_all` is the first command after a failure or a restart. It starts with a newline, or the
+// device would take it for the rest of a line that was cut short, and leave its relays closed.
+fn scpi_line(command: Command) -> Text {
+  match command {
+    :open_all => "\nROUT:OPEN:ALL\n"
+    :open(relay) => "ROUT:OPEN (@{relay.row}!{relay.column})\n"
+    :close(relay) => "ROUT:CLOS (@{relay.row}!{relay.column})\n"
+  }
+}

@@ -1,0 +1,41 @@
+// The other tests trust the fake to notice harm, so these show that it does.
+
+import relays { Device, DeviceError, FakeMatrix, Relay }
+import tasks
+
+const first = Relay { row: 1, column: 1 }
+const rival = Relay { row: 2, column: 1 }
+
+with Device = FakeMatrix(release_time: 10ms)
+
+test "it notices a make before a break" {
+  Device.send(:close(first))
+  Device.send(:close(Relay { row: 1, column: 2 }))
+  expect not Device.has_joined_sources
+
+  Device.send(:close(rival))
+  expect Device.has_joined_sources
+}
+
+test "it notices a make before a break has settled" {
+  wait = each(0s, 5ms, 10ms)
+  Device.send(:close(first))
+  Device.send(each(:open(first), :open_all))
+  _ = tasks.sleep(wait)
+  Device.send(:close(rival))
+  expect Device.has_joined_sources == (wait < 10ms)
+}
+
+test "it records every command, and counts only real closures" {
+  commands: List<relays.Command> = [:close(first), :close(first), :open_all, :close(first)]
+  for command in commands { Device.send(command) }
+  expect Device.commands == commands
+  expect Device.closures(first) == 2 and Device.closures(rival) == 0
+}
+
+test "it can be unplugged" {
+  Device.writes_before_failure = 1
+  Device.send(:close(first))
+  expect Device.send(:open_all) fails DeviceError { .. }
+  expect Device.closed.keys() == [first]
+}
