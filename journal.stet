@@ -1,0 +1,105 @@
+// The format of the wear file.
+//
+// A record gives a relay's totals and not an increment, and its latest record wins. So replaying
+// never adds anything up, and can't count a closure twice.
+//
+//     relay wear 1: row column closures unconfirmed checksum
+//     1 2 5210 0 bee87ded   The snapshot, which is saved whole, has a record for each relay.
+//     journal
+//     1 2 5210 1 c9ef4d7b   Later records are appended and synced one at a time.
+//     1 2 5211 0 bf2a17da
+
+import crc
+import ./routing { Relay }
+
+const header = "relay wear 1: row column closures unconfirmed checksum"
+const journal_mark = "journal"
+
+pub type Count = Int where it >= 0
+
+// `closures` certainly happened. Each of `unconfirmed` may or may not have.
+pub data Tally { closures: Count = 0, unconfirmed: Count = 0 }
+
+pub data Record { relay: Relay, tally: Tally }
+
+// Nothing is guessed from a damaged file, since a count that's too low hides a worn relay.
+pub data DamagedWearFile { line_number: Int }
+
+DamagedWearFile is Shown {
+  fn text(self) -> Text { "the wear file is damaged at line {@line_number}" }
+}
+
+pub fn record_line(record: Record) -> Text {
+  Record { relay, tally } = record
+  fields = "{relay.row} {relay.column} {tally.closures} {tally.unconfirmed}"
+  "{fields} {checksum(fields)}\n"
+}
+
+// Returns a whole file, whose journal is empty.
+pub fn snapshot(tallies: Map<Relay, Tally>) -> Text {
+  lines = tallies.map((relay, tally) => record_line(Record { relay, tally }))
+  "{header}\n{lines.join("")}{journal_mark}\n"
+}
+
+pub fn parse(contents: [u8]) -> List<Record> fails DamagedWearFile {
+  lines = (contents.strip_suffix("\n") else contents).split('\n').list()
+  if lines.first() != header.bytes { fail DamagedWearFile { line_number: 1 } }
+
+  var records = List<Record>(), is_in_journal = false
+  for index in 1..lines.size {
+    // A crash can only tear the append that it interrupts.
+    may_be_torn = is_in_journal and index == lines.size - 1
+
+    if parse_record(lines[index]) is some(record) {
+      records.push(record)
+    } else if lines[index] == journal_mark.bytes {
+      is_in_journal = true
+    } else if not may_be_torn {
+      fail DamagedWearFile { line_number: index + 1 }
+    }
+  }
+
+  if not is_in_journal { fail DamagedWearFile { line_number: lines.size + 1 } }
+  records
+}
+
+fn parse_record(line: [u8]) -> Record? {
+  (fields, given_checksum) = line.cut_last(' ')
+  if try given_checksum != checksum(fields).bytes { return none }
+
+  [row, column, closures, unconfirmed] = fields.split(' ').list() else return none
+  Record {
+    relay: Relay { row: try row.to_int(), column: try column.to_int() },
+    tally: Tally {
+      closures: try Count.of(try closures.to_int()),
+      unconfirmed: try Count.of(try unconfirmed.to_int()),
+    },
+  }
+}
+
+fn checksum(fields: [u8]) -> Text { crc.crc32(0, fields).hex(8) }
+
+pub fn replay(records: [Record]) -> Map<Relay, Tally> {
+  claim every relay: Relay { result.get(relay) == latest(records, relay) }
+
+  var tallies = Map<Relay, Tally>()
+  for at, record in records {
+    invariant every relay: Relay { tallies.get(relay) == latest(records[..at], relay) }
+
+    tallies[record.relay] = record.tally
+  }
+
+  tallies
+}
+
+spec fn latest(records: [Record], relay: Relay) -> Tally? {
+  record = try records.last()
+  if record.relay == relay { record.tally } else { latest(records[..records.size - 1], relay) }
+}
+
+// Going over the records again, from any point, changes no count.
+pub proof fn replaying_again_changes_nothing(records: [Record], from: Size, relay: Relay) {
+  require from <= records.size
+
+  claim latest(records + records[from..], relay) == latest(records, relay)
+}
