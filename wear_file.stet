@@ -1,0 +1,83 @@
+// Keeps each relay's tally in memory and on disk.
+
+import grants
+import io
+import ./journal { DamagedWearFile, Record, Tally }
+import ./routing { Relay }
+
+const file_name = "wear.txt"
+const lock_name = "wear.lock"  // The wear file can't hold the lock, since a snapshot replaces it.
+
+// The journal is folded into a new snapshot after this many records, or once it's as long as the
+// snapshot if that's more.
+const min_journal_records = 1000
+
+// Another script has the matrix. Two at once could join their sources, and lose each other's
+// counts.
+pub data InUse {}
+
+InUse is Shown {
+  fn text(self) -> Text { "another script is using the matrix" }
+}
+
+pub type WearFile {
+  folder: grants.Writable,
+  lock: io.File,
+  tallies: Map<Relay, Tally>,
+
+  // This is none at the start and after a failure, when the file may end in bytes that are torn or
+  // not on the disk. Nothing may be appended to those, so the next write is a snapshot.
+  journal: OpenJournal? = none,
+}
+
+type OpenJournal { file: io.File, records_left: Int }
+
+pub fn open(take folder: grants.Writable) -> WearFile fails InUse | DamagedWearFile | io.Error {
+  folder.make_folders(".")
+  lock = folder.open(lock_name, :open_or_create, none)
+  match Disk.lock(lock.handle, 0, 1, :exclusive) {
+    :done => {}
+    :failed(:busy) => fail InUse {}
+    :failed(reason) => fail lock.error(reason)
+  }
+
+  records = journal.parse(folder.readable.read(file_name)) catch io.Error { reason: :missing, .. } {
+    []
+  }
+
+  WearFile { folder, lock, tallies: journal.replay(records) }
+}
+
+pub fn WearFile.tally(self, relay: Relay) -> Tally { @tallies.get(relay) else Tally {} }
+
+// Saves that a relay is about to be closed. If this fails, the relay has to stay open.
+pub fn WearFile.expect_closure(edit self, relay: Relay) fails io.Error {
+  before = @tally(relay)
+  @save(relay, Tally { ..before, unconfirmed: before.unconfirmed + 1 }) catch e {
+    @tallies[relay] = before
+    fail e
+  }
+}
+
+// Counts a closure that was expected. If it can't be saved now, the next write saves it.
+pub fn WearFile.confirm_closure(edit self, relay: Relay) fails io.Error {
+  require @tally(relay).unconfirmed > 0
+
+  Tally { closures, unconfirmed } = @tally(relay)
+  @save(relay, Tally { closures: closures + 1, unconfirmed: unconfirmed - 1 })
+}
+
+// The tally changes in memory even if it can't be written.
+fn WearFile.save(edit self, relay: Relay, tally: Tally) fails io.Error {
+  @tallies[relay] = tally
+
+  if @journal.take() is some(open) and open.records_left > 0 {
+    open.file.add(journal.record_line(Record { relay, tally }))
+    open.file.sync()
+    @journal = OpenJournal { file: open.file, records_left: open.records_left - 1 }
+  } else {
+    @folder.save(file_name, journal.snapshot(@tallies))
+    file = @folder.open(file_name, :write, none)
+    @journal = OpenJournal { file, records_left: max(min_journal_records, @tallies.size) }
+  }
+}

@@ -1,0 +1,99 @@
+import system { FakeDisk }
+
+const relay = Relay { row: 1, column: 2 }
+
+with Fs, Disk, FileInfo, FileControl = FakeDisk.new()
+
+fn reopen() -> WearFile { open(grants.writable("wear")) }
+
+fn WearFile.count_closures(edit self, times: Int) {
+  for _ in 0..times {
+    @expect_closure(relay)
+    @confirm_closure(relay)
+  }
+}
+
+fn closures_in_one_run(times: Int) {
+  var wear = reopen()
+  wear.count_closures(times)
+}
+
+test "counts add up over restarts, and a restart adds nothing" {
+  expect reopen().tally(relay) == Tally {}
+  closures_in_one_run(3)
+  closures_in_one_run(0)
+  closures_in_one_run(2)
+  Disk.restart(0)
+  expect reopen().tally(relay) == Tally { closures: 5 }
+}
+
+test "the file stays small, and keeps its counts" {
+  closures_in_one_run(1100)
+  expect Fs.files["wear/wear.txt"].count(byte => byte == '\n') < 300
+  expect reopen().tally(relay) == Tally { closures: 1100 }
+}
+
+test "a second script is kept out until the first is done" {
+  var first = reopen()
+  first.count_closures(1)
+  expect reopen() fails InUse {}
+  _ = take first
+  expect reopen().tally(relay).closures == 1
+}
+
+test "a damaged file is refused, and left as it is" {
+  Fs.write_file("wear/wear.txt", "shopping list\n")
+  expect reopen() fails DamagedWearFile { line_number: 1 }
+  expect Fs.files["wear/wear.txt"] == "shopping list\n".bytes
+}
+
+test "a file that can't be read isn't taken for an empty one" {
+  closures_in_one_run(1)
+  Fs.denied = ["wear/wear.txt"]
+  expect reopen() fails io.Error { reason: :denied, .. }
+}
+
+test "nothing is appended to a torn record" {
+  closures_in_one_run(1)
+  Fs.write_file("wear/wear.txt", concat([Fs.files["wear/wear.txt"], "1 2 1"]))
+  closures_in_one_run(2)
+  expect reopen().tally(relay) == Tally { closures: 3 }
+}
+
+test "a closure that can't be expected leaves no trace" {
+  var wear = reopen()
+  wear.count_closures(each(0, 1))
+  before = wear.tally(relay)
+  Fs.failing_syncs = 1
+  expect wear.expect_closure(relay) fails io.Error { .. }
+  expect wear.tally(relay) == before
+}
+
+test "a closure that can't be saved is saved by the next write" {
+  var wear = reopen()
+  wear.expect_closure(relay)
+  Fs.failing_syncs = 1
+  expect wear.confirm_closure(relay) fails io.Error { .. }
+  wear.expect_closure(Relay { row: 9, column: 9 })
+  _ = take wear
+  Disk.restart(0)
+  expect reopen().tally(relay) == Tally { closures: 1 }
+}
+
+test "a power cut at any point keeps what was confirmed" {
+  closures_in_one_run(2)
+  var wear = reopen(), expected = 2, confirmed = 2
+  Disk.power_loss_after = each(0..14)
+  for _ in 0..3 {
+    wear.expect_closure(relay) catch _ { break }
+    expected += 1
+    wear.confirm_closure(relay) catch _ { break }
+    confirmed += 1
+  }
+
+  _ = take wear
+  Disk.restart(each(0..6))
+  tally = reopen().tally(relay)
+  expect confirmed <= tally.closures <= expected
+  expect expected <= tally.closures + tally.unconfirmed and tally.unconfirmed <= 1
+}
