@@ -5,12 +5,13 @@ pub module
 
 part device
 
+import grants
 import io
 import ./journal
 import ./layout
 import ./plan
-import ./routing
-import ./wear_file
+import ./routing { Routing }
+import ./wear_file { WearFile }
 
 pub type Connection = layout.Connection
 pub type Layout = layout.Layout
@@ -21,3 +22,65 @@ pub type Command = plan.Command
 pub type Step = plan.Step
 pub type DamagedWearFile = journal.DamagedWearFile
 pub type InUse = wear_file.InUse
+
+// The task was canceled, or ran out of time, while relays were settling.
+pub data Interrupted {}
+
+Interrupted is Shown {
+  fn text(self) -> Text { "the switch was interrupted before the relays had settled" }
+}
+
+// Drives one matrix. Use it with the same provider of `Device` for as long as it lives.
+pub unique type Switcher {
+  pub readonly layout: Layout,
+  wear_file: WearFile,
+  current: Routing? = none,  // This is none while it isn't known which relays are closed.
+}
+
+// Reads the counts in the matrix's own folder, and keeps other scripts out until the Switcher is
+// dropped. It doesn't touch the device.
+pub fn Switcher.open(take layout: Layout, take wear_folder: grants.Writable) -> Switcher
+    fails InUse | DamagedWearFile | io.Error uses files {
+  Switcher { layout, wear_file: wear_file.open(wear_folder) }
+}
+
+// Lists the connections by column. It returns none before the first switch and after one that
+// failed, since the relays could then be in any state.
+pub fn Switcher.connections(self) -> List<Connection>? {
+  relays = (try @current).relays().sorted_by(relay => relay.column)
+  relays.map(relay => @layout.connection(relay))
+}
+
+// Returns what `switch_to` would do, and does none of it.
+pub fn Switcher.plan(self, wanted: [Connection]) -> List<Step> fails Refusal {
+  plan.plan(@current, layout.route(@layout, wanted))
+}
+
+// Makes these connections and no others, and returns once they've settled. A Refusal changes
+// nothing. Any other failure stops the writes, and the next switch starts by opening every relay.
+pub fn Switcher.switch_to(edit self, wanted: [Connection])
+    fails Refusal | DeviceError | Interrupted | io.Error uses Device, Timer, files {
+  @move_to(layout.route(@layout, wanted))
+}
+
+fn Switcher.move_to(edit self, take wanted: Routing) {
+  steps = plan.plan(@current, wanted)
+  @current = none
+  for step in steps {
+    match step {
+      :send(:close(relay)) => @close(relay)
+      :send(command) => Device.send(command)
+      :settle => if Timer.sleep(@layout.settle_time) is not :woke { fail Interrupted {} }
+    }
+  }
+
+  @current = wanted
+}
+
+// The device and the disk can't change in one step. So the closure is saved as unconfirmed first,
+// and stays that way if the write fails or the script dies.
+fn Switcher.close(edit self, relay: Relay) {
+  @wear_file.expect_closure(relay)
+  Device.send(:close(relay))
+  as_cleanup(() => @wear_file.confirm_closure(relay))
+}
