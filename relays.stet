@@ -3,7 +3,7 @@
 
 pub module
 
-part device
+part device, wear
 
 import grants
 import io

@@ -52,11 +52,8 @@ pub fn WearFile.tally(self, relay: Relay) -> Tally { @tallies.get(relay) else Ta
 
 // Saves that a relay is about to be closed. If this fails, the relay has to stay open.
 pub fn WearFile.expect_closure(edit self, relay: Relay) fails io.Error {
-  before = @tally(relay)
-  @save(relay, Tally { ..before, unconfirmed: before.unconfirmed + 1 }) catch e {
-    @tallies[relay] = before
-    fail e
-  }
+  tally = @tally(relay)
+  @save_or_undo(relay, Tally { ..tally, unconfirmed: tally.unconfirmed + 1 })
 }
 
 // Counts a closure that was expected. If it can't be saved now, the next write saves it.
@@ -65,6 +62,16 @@ pub fn WearFile.confirm_closure(edit self, relay: Relay) fails io.Error {
 
   Tally { closures, unconfirmed } = @tally(relay)
   @save(relay, Tally { closures: closures + 1, unconfirmed: unconfirmed - 1 })
+}
+
+pub fn WearFile.reset(edit self, relay: Relay) fails io.Error { @save_or_undo(relay, Tally {}) }
+
+fn WearFile.save_or_undo(edit self, relay: Relay, tally: Tally) fails io.Error {
+  before = @tally(relay)
+  @save(relay, tally) catch e {
+    @tallies[relay] = before
+    fail e
+  }
 }
 
 // The tally changes in memory even if it can't be written.

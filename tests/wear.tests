@@ -1,0 +1,80 @@
+import grants
+import io
+import relays { Connection, Device, DeviceError, FakeMatrix, Layout, Switcher, Wear }
+import system { FakeDisk }
+import ./bench { at, link, settle_time, start }
+
+with Device = FakeMatrix(release_time: settle_time)
+with Fs, Disk, FileInfo, FileControl = FakeDisk.new()
+
+fn cycle(edit switcher: Switcher, connection: Connection, times: Int) {
+  for _ in 0..times {
+    switcher.switch_to([connection])
+    switcher.switch_to([])
+  }
+}
+
+fn near(switcher: Switcher, percent: relays.Percent) -> List<Connection> {
+  switcher.near_rated_life(percent).map(wear => wear.connection)
+}
+
+test "only a relay that closes is counted" {
+  var switcher = start()
+  switcher.switch_to([link("psu", "scope")])
+  switcher.switch_to([link("psu", "scope"), link("siggen", "dut")])
+  switcher.switch_to([link("psu", "scope")])
+  switcher.switch_to([link("psu", "scope"), link("siggen", "dut")])
+  expect switcher.wear().map(wear => wear.closures) == [0, 1, 0, 2, 0, 0, 0, 0, 0]
+  expect switcher.wear_of(link("siggen", "dut"))
+    == Wear { connection: link("siggen", "dut"), relay: at(2, 1), closures: 2, unconfirmed: 0 }
+  expect switcher.wear_of(link("psu", "oven")) fails :unknown_column("oven")
+}
+
+test "relays near their rated life are listed, most worn first" {
+  (nine, eight, twelve) = (link("psu", "dut"), link("psu", "scope"), link("load", "dut"))
+  var switcher = start()
+  cycle(edit switcher, nine, 9)
+  cycle(edit switcher, eight, 8)
+  cycle(edit switcher, twelve, 12)
+  expect switcher.near_rated_life().map(wear => wear.connection) == [twelve, nine]
+  expect near(switcher, 80) == [twelve, nine, eight] and near(switcher, 81) == [twelve, nine]
+  expect near(switcher, 120) == [twelve] and near(switcher, Int.max_value()).is_empty()
+  expect near(switcher, 0)[3..5] == [link("psu", "meter"), link("siggen", "dut")]
+}
+
+test "a close that fails is unconfirmed, and counts toward the rated life" {
+  var switcher = start()
+  cycle(edit switcher, link("psu", "dut"), 8)
+  Device.writes_before_failure = 0
+  expect switcher.switch_to([link("psu", "dut"), link("psu", "scope")]) fails DeviceError { .. }
+  expect switcher.near_rated_life()
+    == [Wear { connection: link("psu", "dut"), relay: at(1, 1), closures: 8, unconfirmed: 1 }]
+  expect switcher.wear_of(link("psu", "scope")).unconfirmed == 0
+}
+
+test "counts follow a relay's place, and survive a script that describes less of the matrix" {
+  var first = start()
+  first.switch_to([link("psu", "dut"), link("load", "meter")])
+  _ = take first
+
+  var second = Switcher.open(Layout(["a"], ["x"], settle_time, 10), grants.writable("wear"))
+  second.switch_to([link("a", "x")])
+  _ = take second
+
+  expect start().wear().map(wear => wear.closures) == [2, 0, 0, 0, 0, 0, 0, 0, 1]
+}
+
+test "a relay that's been replaced starts from zero, once that's saved" {
+  var switcher = start()
+  cycle(edit switcher, link("psu", "dut"), 9)
+  cycle(edit switcher, link("psu", "scope"), 2)
+
+  Fs.failing_syncs = 1
+  expect switcher.record_replacement(link("psu", "dut")) fails io.Error { .. }
+  expect switcher.wear_of(link("psu", "dut")).closures == 9
+
+  switcher.record_replacement(link("psu", "dut"))
+  _ = take switcher
+  Disk.restart(0)
+  expect start().wear()[..2].map(wear => wear.closures) == [0, 2]
+}
