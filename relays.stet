@@ -3,7 +3,7 @@
 
 pub module
 
-part device, wear
+part device, transaction, wear
 
 import grants
 import io

@@ -35,3 +35,12 @@ pub fn Routing.without(self, other: Routing) -> List<Relay> {
 
   @relays().filter(relay => not other.has(relay))
 }
+
+// Returns the relays that both have.
+pub fn Routing.shared_with(self, other: Routing) -> Routing {
+  claim every relay: Relay { result.has(relay) == (@has(relay) and other.has(relay)) }
+
+  Routing {
+    row_by_column: @row_by_column.filter((column, row) => other.has(Relay { row, column })),
+  }
+}

@@ -1,0 +1,80 @@
+import relays { Connection, Device, DeviceError, FakeMatrix, Switcher }
+import system { FakeDisk }
+import ./bench { at, link, settle_time, start }
+
+with Device = FakeMatrix(release_time: settle_time)
+with Fs, Disk, FileInfo, FileControl = FakeDisk.new()
+
+fn old_paths() -> List<Connection> { [link("psu", "dut"), link("psu", "meter")] }
+
+fn new_paths() -> List<Connection> { [link("siggen", "dut"), link("psu", "meter")] }
+
+fn start_on_old_paths() -> Switcher {
+  var switcher = start()
+  switcher.switch_to(old_paths())
+  Device.commands = []
+  switcher
+}
+
+fn begin_and_commit(edit switcher: Switcher, wanted: [Connection]) {
+  switcher.commit(switcher.begin(wanted))
+}
+
+test "begin breaks, and commit makes" {
+  var switcher = start_on_old_paths()
+  transaction = switcher.begin(new_paths())
+  after_begin = Device.commands
+  switcher.commit(take transaction)
+
+  expect after_begin == [:open(at(1, 1))]
+  expect Device.commands == [:open(at(1, 1)), :close(at(2, 1))] and not Device.has_joined_sources
+  expect switcher.connections() == new_paths()
+}
+
+test "a rollback restores the old paths, and counts the closure" {
+  var switcher = start_on_old_paths()
+  switcher.roll_back(switcher.begin(new_paths()))
+
+  expect Device.commands == [:open(at(1, 1)), :close(at(1, 1))]
+  expect switcher.connections() == old_paths()
+  expect switcher.wear()[..4].map(wear => wear.closures) == [2, 0, 1, 0]
+}
+
+test "a transaction to the current set writes nothing" {
+  var switcher = start_on_old_paths()
+  begin_and_commit(edit switcher, old_paths())
+  switcher.roll_back(switcher.begin(old_paths()))
+  expect Device.commands.is_empty()
+}
+
+test "a rollback from an unknown state leaves everything open" {
+  Device.closed = Set.of([at(1, 1)])
+  var switcher = start()
+  switcher.roll_back(switcher.begin(new_paths()))
+  expect Device.commands == [:open_all] and switcher.connections() == []
+}
+
+test "a switch in the middle of a transaction doesn't make its commit unsafe" {
+  var switcher = start_on_old_paths()
+  transaction = switcher.begin(new_paths())
+  switcher.switch_to([link("load", "dut")]) catch e {
+    switcher.roll_back(take transaction)
+    fail e
+  }
+
+  switcher.commit(take transaction)
+  expect switcher.connections() == new_paths() and not Device.has_joined_sources
+}
+
+test "a refusal at begin breaks nothing" {
+  var switcher = start_on_old_paths()
+  expect begin_and_commit(edit switcher, [link("psu", "oven")]) fails :unknown_column("oven")
+  expect Device.commands.is_empty()
+}
+
+test "a commit that fails leaves the state unknown" {
+  var switcher = start_on_old_paths()
+  Device.writes_before_failure = 1
+  expect begin_and_commit(edit switcher, new_paths()) fails DeviceError { .. }
+  expect Device.commands == [:open(at(1, 1))] and switcher.connections() is none
+}

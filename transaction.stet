@@ -1,0 +1,37 @@
+// A switch in two halves, so that a script can set up its instruments while the paths are dead.
+
+part of relays
+
+// The old paths are broken and the new ones aren't made yet. A script can't drop one of these, so
+// it has to choose between `commit` and `roll_back`.
+//
+// Both plan again from what's connected by then. So they're safe even if the script has switched
+// in between.
+pub unique type Transaction { before: List<Connection>, wanted: List<Connection> } must finish
+
+// Opens the connections that aren't wanted, and waits for them to settle. It closes nothing. It
+// fails as `switch_to` does, and there's then no transaction to finish.
+pub fn Switcher.begin(edit self, wanted: [Connection]) -> Transaction
+    fails Refusal | DeviceError | Interrupted | io.Error uses Device, Timer, files {
+  target = layout.route(@layout, wanted)
+
+  // If it isn't known what's connected, everything opens, and there's nothing to go back to.
+  before = @connections() else []
+  @move_to((@current else Routing()).shared_with(target))
+  Transaction { before, wanted }
+}
+
+// Makes the connections that `begin` was asked for. The transaction is over even if this fails.
+pub fn Switcher.commit(edit self, take transaction: Transaction)
+    fails Refusal | DeviceError | Interrupted | io.Error uses Device, Timer, files {
+  Transaction { wanted, .. } = take transaction
+  @switch_to(wanted)
+}
+
+// Goes back to the connections from before `begin`. Closing a relay again wears it, and is counted.
+// The transaction is over even if this fails.
+pub fn Switcher.roll_back(edit self, take transaction: Transaction)
+    fails Refusal | DeviceError | Interrupted | io.Error uses Device, Timer, files {
+  Transaction { before, .. } = take transaction
+  @switch_to(before)
+}
