@@ -1,0 +1,78 @@
+// The rules that have to hold whatever fails.
+
+import relays { Connection, Device, FakeMatrix, InUse }
+import sim
+import system { FakeDisk }
+import tasks
+import ./bench { link, settle_time, start }
+
+with Device = FakeMatrix(release_time: settle_time)
+with Fs, Disk, FileInfo, FileControl = FakeDisk.new()
+
+fn sets() -> List<List<Connection>> {
+  [
+    [link("psu", "dut"), link("siggen", "scope")],
+    [link("siggen", "dut"), link("siggen", "scope")],
+    [link("psu", "dut"), link("load", "scope")],
+  ]
+}
+
+// It carries on after a failure, as a stubborn script would.
+fn run_script() {
+  var switcher = start() catch _ { return }
+  for wanted in sets() {
+    switcher.switch_to(wanted) catch _ { continue }
+    expect Device.closed == Set.of(wanted.map(path => switcher.layout.relay(path)))
+  }
+}
+
+// The count is never above the truth, and each closure that it lacks is there as unconfirmed.
+fn expect_no_harm() {
+  expect not Device.has_joined_sources
+  for wear in start().wear() {
+    expect wear.closures <= Device.closures(wear.relay) <= wear.closures + wear.unconfirmed
+  }
+}
+
+test "faults and crashes join no sources, and neither add nor hide a closure" {
+  run_script()
+  simulate(() => sim.with_crashes(() => run_script()))
+  if each(false, true) { Disk.restart(Sim.below(9)) }
+  expect_no_harm()
+
+  run_script()
+  Disk.restart(0)
+  expect_no_harm()
+}
+
+test "a power cut at any write leaves at most one closure unconfirmed" {
+  Disk.power_loss_after = each(0..32)
+  run_script()
+  Disk.restart(each(0..4))
+  expect_no_harm()
+  expect start().wear().sum(wear => wear.unconfirmed) <= 1
+}
+
+test "a script that runs out of time still counts what it closed" {
+  simulate(only: [:slow], () => tasks.limit_waits(1ms * Sim.below(80), () => run_script()))
+  expect_no_harm()
+  expect start().wear().all(wear => wear.closures == Device.closures(wear.relay))
+}
+
+test "scripts that run at the same time take turns" {
+  simulate(only: [], () => tasks.map(sets(), wanted => {
+    loop {
+      var switcher = start() catch InUse {} {
+        _ = tasks.sleep(3ms)
+        continue
+      }
+
+      switcher.switch_to(wanted)
+      expect Device.closed == Set.of(wanted.map(path => switcher.layout.relay(path)))
+      return
+    }
+  }))
+
+  expect_no_harm()
+  expect start().wear().sum(wear => wear.closures) == 6
+}
