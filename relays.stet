@@ -64,8 +64,33 @@ pub fn Switcher.switch_to(edit self, wanted: [Connection])
 }
 
 fn Switcher.move_to(edit self, take wanted: Routing) {
+  claim before Switcher.carry_out(_, given) { given == plan.plan(old @current, old wanted) }
+  claim if succeeds { Switcher.carry_out returned _ }
+  claim identical(@current, if succeeds { some(old wanted) } else { none })
+
   steps = plan.plan(@current, wanted)
   @current = none
+  @carry_out(steps)
+  @current = wanted
+}
+
+fn Switcher.carry_out(edit self, steps: [Step]) {
+  // The steps are taken in order, with none left out, and none after one that went wrong.
+  claim before Device.send(command) {
+    steps.get(steps_taken()) == :send(command) and all_went_well()
+  }
+
+  claim before Timer.sleep(time) {
+    steps.get(steps_taken()) == :settle and time == old @layout.settle_time
+  }
+
+  claim if succeeds { steps_taken() == steps.size and all_went_well() }
+
+  // A relay's count goes up by one for each close that the device took, even if the call fails.
+  claim every relay: Relay {
+    @wear_file.tally(relay).closures == (old @wear_file).tally(relay).closures + closes_taken(relay)
+  }
+
   for step in steps {
     match step {
       :send(:close(relay)) => @close(relay)
@@ -73,14 +98,24 @@ fn Switcher.move_to(edit self, take wanted: Routing) {
       :settle => if Timer.sleep(@layout.settle_time) is not :woke { fail Interrupted {} }
     }
   }
-
-  @current = wanted
 }
 
 // The device and the disk can't change in one step. So the closure is saved as unconfirmed first,
 // and stays that way if the write fails or the script dies.
 fn Switcher.close(edit self, relay: Relay) {
+  claim before Device.send(_) { WearFile.expect_closure(_, relay) returned _ }
+
   @wear_file.expect_closure(relay)
   Device.send(:close(relay))
   as_cleanup(() => @wear_file.confirm_closure(relay))
+}
+
+spec fn steps_taken() -> Int { Device.send.calls.size + Timer.sleep.calls.size }
+
+spec fn all_went_well() -> Bool {
+  Device.send never failed and every Timer.sleep(_) returned ending { ending == :woke }
+}
+
+spec fn closes_taken(relay: Relay) -> Int {
+  Device.send.calls.count(call => call.args.command == :close(relay) and call.result is not none)
 }
