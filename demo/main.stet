@@ -1,0 +1,52 @@
+// A test script for a small bench. It powers a board, feeds it a signal instead, and then reports
+// the wear on the relays.
+
+import file_changes
+import grants
+import io
+import relays { Connection, Device, DeviceFile, Layout, Switcher }
+
+fn main() -> u8 {
+  [device_name, wear_folder] = Env.args() else return io.report(2, "usage: demo DEVICE WEAR_FOLDER")
+
+  // The rated life is tiny, so that a few runs reach it.
+  layout = Layout(["supply", "generator"], ["board", "scope"], settle_time: 10ms, rated_life: 5)
+  var switcher = Switcher.open(layout, grants.writable("{wear_folder}", new_files: :default))
+
+  // If the matrix is unplugged, `create` would make a plain file in its place.
+  device: Path = "{device_name}"
+  if not io.exists(device) { fail io.error(device, :missing) }
+  with Device = DeviceFile(file_changes.create(device)) { test_board(edit switcher) }
+
+  for wear in switcher.wear() {
+    Connection { row, column } = wear.connection
+    Console.print("{row} to {column}: {wear.closures} closures, {wear.unconfirmed} unconfirmed")
+  }
+
+  for wear in switcher.near_rated_life() {
+    Console.print("replace the relay at row {wear.relay.row}, column {wear.relay.column}")
+  }
+
+  0
+}
+
+fn test_board(edit switcher: Switcher) {
+  switcher.switch_to([Connection { row: "supply", column: "board" }])
+
+  transaction = switcher.begin([
+    Connection { row: "generator", column: "board" },
+    Connection { row: "generator", column: "scope" },
+  ])
+
+  // The supply is off the board now, and the generator isn't on it yet.
+  if set_up_generator() {
+    switcher.commit(take transaction)
+  } else {
+    switcher.roll_back(take transaction)
+  }
+
+  switcher.switch_to([])
+}
+
+// A real script would talk to its instrument here.
+fn set_up_generator() -> Bool { true }
