@@ -5,6 +5,10 @@ import ./routing { Relay, Routing }
 // A path from the source on a row to whatever is on a column.
 pub data Connection { row: Text, column: Text }
 
+Connection is Shown {
+  fn text(self) -> Text { "{@row} to {@column}" }
+}
+
 pub type LayoutError =
   | repeated_row(Text)
   | repeated_column(Text)

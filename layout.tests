@@ -39,3 +39,5 @@ test "two sources on one column are refused, by name" {
 
   expect route(bench(), wanted) fails :two_sources(_, _)
 }
+
+expect "{link("psu", "dut")}" == "psu to dut"

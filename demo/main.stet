@@ -19,8 +19,7 @@ fn main() -> u8 {
   with Device = DeviceFile(file_changes.create(device)) { test_board(edit switcher) }
 
   for wear in switcher.wear() {
-    Connection { row, column } = wear.connection
-    Console.print("{row} to {column}: {wear.closures} closures, {wear.unconfirmed} unconfirmed")
+    Console.print("{wear.connection}: {wear.closures} closures, {wear.unconfirmed} unconfirmed")
   }
 
   for wear in switcher.near_rated_life() {
