@@ -12,3 +12,15 @@
 4. Asking for the connections that are already there writes nothing.
 5. A relay's wear count goes up by one for each closure that happens, and for nothing else.
 6. A restart never counts a closure twice, and never loses one that was counted.
+
+## Other rules
+- A name may be used once among the rows and once among the columns. The settle time and the rated life have to be more than zero.
+- A request with an unknown name, or with two rows on one column, is refused whole and changes nothing. A connection that's listed twice counts once.
+- Opening a Switcher doesn't touch the device, and nor does dropping one. Relays stay as the script left them.
+- While one script has the wear folder, another's `Switcher.open` fails at once with `InUse`, even if it only wants the counts.
+- A relay isn't closed unless the wear file can be written first. Relays still open on a full disk.
+- A relay that's past its rated life still switches.
+- A rollback's closures are counted like any others. If the connections weren't known at `begin`, it leaves everything open.
+- A commit or a rollback that fails still ends its transaction.
+- Counts belong to a relay's row and column numbers, and not to their names. Those of relays outside a script's layout are kept.
+- A missing wear file means that every count is zero. A damaged one is refused and left as it is, except that a bad last line of its journal is dropped, as a write that a crash cut short.
