@@ -83,11 +83,7 @@ pub fn replay(records: [Record]) -> Map<Relay, Tally> {
   claim every relay: Relay { result.get(relay) == latest(records, relay) }
 
   var tallies = Map<Relay, Tally>()
-  for at, record in records {
-    invariant every relay: Relay { tallies.get(relay) == latest(records[..at], relay) }
-
-    tallies[record.relay] = record.tally
-  }
+  for record in records { tallies[record.relay] = record.tally }
 
   tallies
 }

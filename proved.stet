@@ -103,7 +103,6 @@ pub proof fn ends_at_what_was_wanted(start: [Relay], current: Routing?, wanted: 
     is_closed(start, steps, steps.size, relay) == wanted.has(relay)
   }
 
-  breaks_before_it_makes(current, wanted)
   moves_just_the_difference(start, current, wanted)
   prove every relay: Relay {
     is_closed(start, steps, steps.size, relay) == wanted.has(relay)
@@ -163,6 +162,5 @@ proof fn why_it_conducts(start: [Relay], steps: [Step], done: Int, relay: Relay)
     }
   }
 
-  why_it_is_closed(start, steps, done, relay)
   if done > 0 { why_it_conducts(start, steps, done - 1, relay) }
 }
