@@ -1,6 +1,6 @@
 // The rules that have to hold whatever fails.
 
-import relays { Connection, Device, FakeMatrix, InUse }
+import relays { Command, Connection, Device, DeviceError, FakeMatrix, InUse, Interrupted }
 import sim
 import system { FakeDisk }
 import tasks
@@ -57,6 +57,38 @@ test "a script that runs out of time still counts what it closed" {
   simulate(only: [:slow], () => tasks.limit_waits(1ms * Sim.below(80), () => run_script()))
   expect_no_harm()
   expect start().wear().all(wear => wear.closures == Device.closures(wear.relay))
+}
+
+// Each write blocks for a second, as on a slow serial line.
+type SlowLink {}
+
+SlowLink is Device {
+  fn send(self, command: Command) fails DeviceError {
+    Device.send(command)
+    Sim.delay(1000)
+  }
+}
+
+test "a script that's stopped during a close still saves that closure" {
+  // The 501st closure of a run is saved in a snapshot, and those around it in the journal.
+  earlier = each(0, 499, 500, 501)
+  wanted = [link("psu", "dut")]
+  var switcher = start()
+  switcher.switch_to([])
+  for _ in 0..earlier {
+    switcher.switch_to(wanted)
+    switcher.switch_to([])
+  }
+
+  with Device = SlowLink {} {
+    expect tasks.limit_waits(500ms, () => switcher.switch_to(wanted)) fails Interrupted {}
+  }
+
+  _ = take switcher
+  Disk.restart(0)
+  wear = start().wear_of(wanted[0])
+  expect Device.closures(wear.relay) == earlier + 1
+  expect wear.closures == earlier + 1 and wear.unconfirmed == 0
 }
 
 test "scripts that run at the same time take turns" {
