@@ -59,3 +59,34 @@ test "damage in the middle of the journal is refused, by line" {
 test "a snapshot that's cut short is refused" {
   expect parse(saved().bytes[..each(0..saved().size - 1)]) fails DamagedWearFile { .. }
 }
+
+// Line 1 is the header, and the journal's mark follows the snapshot's records.
+fn long_file(saved_count: Int, appended_count: Int) -> Text {
+  record = Record { relay, tally: Tally { closures: 2_000_000 } }
+  tallies =
+    Map.of(List.filled_by(saved_count, i => i + 1), row => (Relay { ..relay, row }, record.tally))
+  snapshot(tallies) + record_line(record).repeat(appended_count)
+}
+
+test "damage to any line of a long file but its last is refused, by line" {
+  var contents = copy long_file(300, 300).bytes, line_number = 1
+  expect parse(contents).size == 600
+
+  for at in 0..contents.size - line_for(2_000_000, 0).size {
+    if contents[at] != '\n' { continue }
+    contents[at - 1] ^= 1
+    expect parse(contents) fails DamagedWearFile { line_number: line_number }
+    contents[at - 1] ^= 1
+    line_number += 1
+  }
+
+  expect line_number == 602
+}
+
+test "damage is found at the end of a very long file too" {
+  var contents = copy long_file(20_000, 20_000).bytes
+  expect parse(contents).size == 40_000
+
+  contents[contents.size - line_for(2_000_000, 0).size - 2] ^= 1
+  expect parse(contents) fails DamagedWearFile { line_number: 40_001 }
+}

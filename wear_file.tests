@@ -97,3 +97,36 @@ test "a power cut at any point keeps what was confirmed" {
   expect confirmed <= tally.closures <= expected
   expect expected <= tally.closures + tally.unconfirmed and tally.unconfirmed <= 1
 }
+
+test "counts of any size survive snapshots and restarts, on a large matrix" {
+  // There's a relay on each side of every power of ten, on rows and columns of up to four digits.
+  var expected = Map<Relay, Tally>()
+  for index in 0..1500 {
+    closures = 10.pow(index % 19) - index % 2
+    expected[Relay { row: 1 + index, column: 1500 - index }] = Tally {
+      closures,
+      unconfirmed: 10.pow(index % 7) - 1,
+    }
+  }
+
+  expected[relay] = Tally { closures: 999_999 }
+  Fs.write_file("wear/wear.txt", journal.snapshot(expected))
+
+  // The longer run fills the journal, so it takes a second snapshot.
+  for times in [1, 800] {
+    closures_in_one_run(times)
+    Disk.restart(0)
+    expected[relay].closures += times
+    expect reopen().tallies == expected
+  }
+}
+
+test "a run changes no count but those of the relays that it closes" (saved: Map<Relay, Tally>) {
+  var expected = copy saved
+  expected[relay] = Tally { closures: 5_000_000 }
+  Fs.write_file("wear/wear.txt", journal.snapshot(expected))
+
+  closures_in_one_run(2)
+  expected[relay].closures += 2
+  expect reopen().tallies == expected
+}
