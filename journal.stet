@@ -14,6 +14,7 @@ import ./routing { Relay }
 
 const header = "relay wear 1: row column closures unconfirmed checksum"
 const journal_mark = "journal"
+const max_record_size = 91  // with the longest numbers that an Int holds, and the newline
 
 pub type Count = Int where it >= 0
 
@@ -48,19 +49,26 @@ pub fn parse(contents: [u8]) -> List<Record> fails DamagedWearFile {
   var records = List<Record>(), is_in_journal = false
   for index in 1..lines.size {
     // A crash can only tear the append that it interrupts.
-    may_be_torn = is_in_journal and index == lines.size - 1
+    is_last_append = is_in_journal and index == lines.size - 1
 
     if parse_record(lines[index]) is some(record) {
       records.push(record)
     } else if lines[index] == journal_mark.bytes {
       is_in_journal = true
-    } else if not may_be_torn {
+    } else if not (is_last_append and fits_one_append(lines[index])) {
       fail DamagedWearFile { line_number: index + 1 }
     }
   }
 
   if not is_in_journal { fail DamagedWearFile { line_number: lines.size + 1 } }
   records
+}
+
+// Damage to newlines runs records together, and dropping such a line would lose counts that were
+// saved. It shows as a line that's too long, or that goes on past a record and its newline's place.
+fn fits_one_append(line: [u8]) -> Bool {
+  line.size <= max_record_size
+    and every end in 0..line.size - 1 { parse_record(line[..end]) is none }
 }
 
 fn parse_record(line: [u8]) -> Record? {

@@ -42,13 +42,32 @@ test "a torn append is dropped, and the records before it stand" {
   line = line_for(5211, 0)
   cut = each(1..line.size - 1)
   zeros = List.filled(cut, u8(0))
-  torn = each(copy line.bytes[..cut], concat([zeros, line.bytes[cut..]]), copy zeros)
+  torn = each(
+    copy line.bytes[..cut],
+    concat([zeros, line.bytes[cut..]]),
+    concat([line.bytes[..line.size - cut], zeros]),
+    copy zeros,
+  )
+
   expect tallies_in(concat([before, torn]))[relay] == Tally { closures: 5210, unconfirmed: 1 }
 }
 
-test "a changed byte before the last two records is refused" {
+test "the longest record can be torn too" {
+  least = Int.min_value()
+  most = Tally { closures: Int.max_value(), unconfirmed: Int.max_value() }
+  line = record_line(Record { relay: Relay { row: least, column: least }, tally: most })
+  expect tallies_in(concat([sample, List.filled(line.size, u8(0))])) == tallies_in(sample)
+}
+
+test "a wiped end that's longer than any record isn't taken for a torn append" {
+  var contents = copy long_file(1, 300).bytes
+  contents[contents.size - each(100, 512, 4096)..].fill(0)
+  expect parse(contents) fails DamagedWearFile { .. }
+}
+
+test "a changed byte before the last record is refused" {
   var contents = copy sample.bytes
-  contents[each(0..saved().size)] ^= 1
+  contents[each(0..sample.size - line_for(5211, 0).size)] ^= 1
   expect parse(contents) fails DamagedWearFile { .. }
 }
 
