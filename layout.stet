@@ -47,11 +47,26 @@ pub type Layout {
   row_numbers: Map<Text, Int>,
   column_numbers: Map<Text, Int>,
 }
+  claim is_numbering(@row_numbers, @rows), is_numbering(@column_numbers, @columns)
+  claim @settle_time > 0s
+
+// Each name has its place in the list, counting from 1, and nothing else has a number.
+spec fn is_numbering(numbers: Map<Text, Int>, names: [Text]) -> Bool {
+  (every index, name in names { numbers.get(name) == index + 1 })
+    and every name, number in numbers { names.get(number - 1) == name }
+}
 
 // `rows` and `columns` name all of the matrix's lines, in the device's order. `settle_time` is how
 // long a relay takes to finish moving, and `rated_life` is how many closures it's rated for.
 pub fn Layout.new(rows: [Text], columns: [Text], settle_time: Duration, rated_life: Int) -> Layout
     fails LayoutError {
+  claim if succeeds {
+    result.rows == rows
+      and result.columns == columns
+      and result.settle_time == settle_time
+      and result.rated_life == rated_life
+  }
+
   if settle_time <= 0s { fail LayoutError.settle_time_not_positive }
   if rated_life <= 0 { fail LayoutError.rated_life_not_positive }
 
@@ -61,8 +76,12 @@ pub fn Layout.new(rows: [Text], columns: [Text], settle_time: Duration, rated_li
 }
 
 fn number_names(names: [Text], repeated: fn(Str) -> LayoutError) -> Map<Text, Int> {
+  claim if succeeds { is_numbering(result, names) }
+
   var numbers = Map<Text, Int>()
   for index, name in names {
+    invariant is_numbering(numbers, names[..index])
+
     if numbers.has(name) { fail repeated(name) }
     numbers[name] = index + 1
   }
@@ -72,6 +91,11 @@ fn number_names(names: [Text], repeated: fn(Str) -> LayoutError) -> Map<Text, In
 
 // Returns the relay that makes a connection.
 pub fn Layout.relay(self, connection: Connection) -> Relay fails Refusal {
+  claim succeeds == @has_names_of(connection)
+  claim if succeeds {
+    every relay: Relay { @joins(relay, connection) == (relay == result) }
+  }
+
   Connection { row, column } = connection
   Relay {
     row: @row_numbers.get(row) else fail Refusal.unknown_row(row),
@@ -82,14 +106,25 @@ pub fn Layout.relay(self, connection: Connection) -> Relay fails Refusal {
 // Returns the connection that one of this matrix's relays makes.
 pub fn Layout.connection(self, relay: Relay) -> Connection {
   require 1 <= relay.row <= @rows.size, 1 <= relay.column <= @columns.size
+  claim @joins(relay, result)
 
   Connection { row: @rows[relay.row - 1], column: @columns[relay.column - 1] }
 }
 
 // The connections are a set, so it does no harm to list one twice.
 pub fn route(layout: Layout, connections: [Connection]) -> Routing fails Refusal {
+  claim succeeds == layout.allows(connections)
+  claim if succeeds {
+    every relay: Relay { result.has(relay) == layout.asks_for(connections, relay) }
+  }
+
   var routing = Routing()
-  for connection in connections {
+  for done, connection in connections {
+    invariant layout.allows(connections[..done])
+    invariant every relay: Relay {
+      routing.has(relay) == layout.asks_for(connections[..done], relay)
+    }
+
     relay = layout.relay(connection)
     if routing.source_of(relay.column) is some(row) and row != relay.row {
       fail Refusal.two_sources(layout.connection(Relay { ..relay, row }), connection)
@@ -99,4 +134,24 @@ pub fn route(layout: Layout, connections: [Connection]) -> Routing fails Refusal
   }
 
   routing
+}
+
+// What a request means, in terms of the lists of names that the script gave.
+
+pub spec fn Layout.joins(self, relay: Relay, connection: Connection) -> Bool {
+  @rows.get(relay.row - 1) == connection.row and @columns.get(relay.column - 1) == connection.column
+}
+
+pub spec fn Layout.asks_for(self, connections: [Connection], relay: Relay) -> Bool {
+  any connection in connections { @joins(relay, connection) }
+}
+
+pub spec fn Layout.has_names_of(self, connection: Connection) -> Bool {
+  @rows.has(connection.row) and @columns.has(connection.column)
+}
+
+pub spec fn Layout.allows(self, connections: [Connection]) -> Bool {
+  every a in connections {
+    @has_names_of(a) and every b in connections { a.column != b.column or a.row == b.row }
+  }
 }
