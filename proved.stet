@@ -6,7 +6,7 @@ import ./routing { Relay, Routing }
 
 // Whether a relay is closed after the first `done` steps. `start` has those that were closed
 // before.
-spec fn is_closed(start: [Relay], steps: [Step], done: Int, relay: Relay) -> Bool {
+pub spec fn is_closed(start: [Relay], steps: [Step], done: Int, relay: Relay) -> Bool {
   if done <= 0 or done > steps.size { return start.has(relay) }
 
   step = steps[done - 1]
@@ -15,7 +15,7 @@ spec fn is_closed(start: [Relay], steps: [Step], done: Int, relay: Relay) -> Boo
 }
 
 // A relay that has been told to open may go on conducting until the next settle.
-spec fn may_conduct(start: [Relay], steps: [Step], done: Int, relay: Relay) -> Bool {
+pub spec fn may_conduct(start: [Relay], steps: [Step], done: Int, relay: Relay) -> Bool {
   if done <= 0 or done > steps.size { return start.has(relay) }
 
   is_closed(start, steps, done, relay)

@@ -7,6 +7,7 @@ part device, transaction, wear
 
 import grants
 import io
+import ./history { can_follow, has_settled_at }
 import ./journal
 import ./layout
 import ./plan
@@ -30,12 +31,20 @@ Interrupted is Shown {
   fn text(self) -> Text { "the switch was interrupted before the relays had settled" }
 }
 
+// Every write goes through `carry_out`, so none is missing from a Switcher's history.
+claim never uses Device except [Switcher.carry_out]
+
 // Drives one matrix. Use it with the same provider of `Device` for as long as it lives.
 pub unique type Switcher {
   pub readonly layout: Layout,
   wear_file: WearFile,
   current: Routing? = none,  // This is none while it isn't known which relays are closed.
+
+  // The steps that have been taken since it was opened, or since the last switch that failed.
+  taken: ProofOnly<List<Step>> = proof_only([]),
 }
+  // It's never wrong about which relays are closed, whatever was closed before those steps.
+  claim if @current is some(routing) { has_settled_at(@taken, routing) }
 
 // Reads the counts in the matrix's own folder, and keeps other scripts out until the Switcher is
 // dropped. It doesn't touch the device.
@@ -68,6 +77,8 @@ fn Switcher.move_to(edit self, take wanted: Routing) {
   claim if succeeds { Switcher.carry_out returned _ }
   claim identical(@current, if succeeds { some(old wanted) } else { none })
 
+  proof history.a_plan_can_follow(@taken, @current, wanted)
+  proof history.a_plan_settles(@taken, @current, wanted)
   steps = plan.plan(@current, wanted)
   @current = none
   @carry_out(steps)
@@ -75,6 +86,12 @@ fn Switcher.move_to(edit self, take wanted: Routing) {
 }
 
 fn Switcher.carry_out(edit self, steps: [Step]) {
+  // Any caller has to show that its steps join no sources, and has to forget what's connected.
+  proved require can_follow(@taken, steps), @current is none
+
+  // A write that fails may have done anything, so nothing before it can be relied on.
+  claim @taken == if succeeds { old @taken + steps } else { [] }
+
   // The steps are taken in order, with none left out, and none after one that went wrong.
   claim before Device.send(command) {
     steps.get(steps_taken()) == :send(command) and all_went_well()
@@ -91,6 +108,7 @@ fn Switcher.carry_out(edit self, steps: [Step]) {
     @wear_file.tally(relay).closures == (old @wear_file).tally(relay).closures + closes_taken(relay)
   }
 
+  earlier = replace(edit @taken, proof_only([]))
   for step in steps {
     match step {
       :send(:close(relay)) => @close(relay)
@@ -98,6 +116,8 @@ fn Switcher.carry_out(edit self, steps: [Step]) {
       :settle => if Timer.sleep(@layout.settle_time) is not :woke { fail Interrupted {} }
     }
   }
+
+  @taken = proof_only(earlier + steps)
 }
 
 // The device and the disk can't change in one step. So the closure is saved as unconfirmed first,
