@@ -114,6 +114,7 @@ pub fn Layout.connection(self, relay: Relay) -> Connection {
 // The connections are a set, so it does no harm to list one twice.
 pub fn route(layout: Layout, connections: [Connection]) -> Routing fails Refusal {
   claim succeeds == layout.allows(connections)
+  claim if succeeds { has_relays_of(layout, result) }
   claim if succeeds {
     every relay: Relay { result.has(relay) == layout.asks_for(connections, relay) }
   }
@@ -153,5 +154,13 @@ pub spec fn Layout.has_names_of(self, connection: Connection) -> Bool {
 pub spec fn Layout.allows(self, connections: [Connection]) -> Bool {
   every a in connections {
     @has_names_of(a) and every b in connections { a.column != b.column or a.row == b.row }
+  }
+}
+
+pub spec fn has_relays_of(layout: Layout, routing: Routing) -> Bool {
+  every relay: Relay {
+    if routing.has(relay) {
+      1 <= relay.row <= layout.rows.size and 1 <= relay.column <= layout.columns.size
+    }
   }
 }

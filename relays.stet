@@ -45,23 +45,34 @@ pub unique type Switcher {
 }
   // It's never wrong about which relays are closed, whatever was closed before those steps.
   claim if @current is some(routing) { has_settled_at(@taken, routing) }
+  claim if @current is some(routing) { layout.has_relays_of(@layout, routing) }
+  claim every method { identical(@layout, old @layout) }
 
 // Reads the counts in the matrix's own folder, and keeps other scripts out until the Switcher is
 // dropped. It doesn't touch the device.
 pub fn Switcher.open(take layout: Layout, take wear_folder: grants.Writable) -> Switcher
     fails InUse | DamagedWearFile | io.Error uses files {
+  claim if succeeds {
+    identical(result.layout, old layout) and result.current is none
+  }
+
   Switcher { layout, wear_file: wear_file.open(wear_folder) }
 }
 
 // Lists the connections by column. It returns none before the first switch and after one that
 // failed, since the relays could then be in any state.
 pub fn Switcher.connections(self) -> List<Connection>? {
+  claim (result is none) == (@current is none)
+  claim if result is some(listed) { @has_just(listed) and @layout.allows(listed) }
+
   relays = (try @current).relays().sorted_by(relay => relay.column)
   relays.map(relay => @layout.connection(relay))
 }
 
 // Returns what `switch_to` would do, and does none of it.
 pub fn Switcher.plan(self, wanted: [Connection]) -> List<Step> fails Refusal {
+  claim succeeds == @layout.allows(wanted)
+
   plan.plan(@current, layout.route(@layout, wanted))
 }
 
@@ -69,10 +80,23 @@ pub fn Switcher.plan(self, wanted: [Connection]) -> List<Step> fails Refusal {
 // nothing. Any other failure stops the writes, and the next switch starts by opening every relay.
 pub fn Switcher.switch_to(edit self, wanted: [Connection])
     fails Refusal | DeviceError | Interrupted | io.Error uses Device, Timer, files {
+  claim if succeeds { @has_just(wanted) }
+  claim before Switcher.carry_out(_, steps) { steps == (old self).plan(wanted) }
+
+  // It refuses just the requests that it has to, and then does nothing.
+  claim if @layout.allows(wanted) {
+    succeeds or Switcher.carry_out failed _
+  } else {
+    fails Refusal and Switcher.carry_out never called and identical(@current, old @current)
+  }
+
+  claim if (old self).has_just(wanted) { Device.send never called }
+
   @move_to(layout.route(@layout, wanted))
 }
 
 fn Switcher.move_to(edit self, take wanted: Routing) {
+  proved require layout.has_relays_of(@layout, wanted)
   claim before Switcher.carry_out(_, given) { given == plan.plan(old @current, old wanted) }
   claim if succeeds { Switcher.carry_out returned _ }
   claim identical(@current, if succeeds { some(old wanted) } else { none })
@@ -103,6 +127,9 @@ fn Switcher.carry_out(edit self, steps: [Step]) {
 
   claim if succeeds { steps_taken() == steps.size and all_went_well() }
 
+  // It only gives up if the device, a wait or the wear file lets it down.
+  claim succeeds or not all_went_well() or WearFile.save failed _
+
   // A relay's count goes up by one for each close that the device took, even if the call fails.
   claim every relay: Relay {
     @wear_file.tally(relay).closures == (old @wear_file).tally(relay).closures + closes_taken(relay)
@@ -128,6 +155,12 @@ fn Switcher.close(edit self, relay: Relay) {
   @wear_file.expect_closure(relay)
   Device.send(:close(relay))
   as_cleanup(() => @wear_file.confirm_closure(relay))
+}
+
+// These connections are made and no others. The type's first claim says that the relays agree.
+spec fn Switcher.has_just(self, connections: [Connection]) -> Bool {
+  @current is some(routing)
+    and every relay: Relay { routing.has(relay) == @layout.asks_for(connections, relay) }
 }
 
 spec fn steps_taken() -> Int { Device.send.calls.size + Timer.sleep.calls.size }
