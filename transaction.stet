@@ -13,6 +13,33 @@ pub unique type Transaction { before: List<Connection>, wanted: List<Connection>
 // fails as `switch_to` does, and there's then no transaction to finish.
 pub fn Switcher.begin(edit self, wanted: [Connection]) -> Transaction
     fails Refusal | DeviceError | Interrupted | io.Error uses Device, Timer, files {
+  // It leaves just the connections that are both there and wanted.
+  claim if succeeds {
+    every relay: Relay {
+      @has(relay) == ((old self).has(relay) and @layout.asks_for(wanted, relay))
+    }
+  }
+
+  claim before Device.send(command) { command is not :close(_) }
+  claim if (old self).has_just(wanted) { Device.send never called }
+
+  // The transaction remembers both ways out.
+  claim if succeeds {
+    result.wanted == wanted and @current is not none and @layout.allows(result.before)
+  }
+
+  claim if succeeds {
+    every relay: Relay {
+      @layout.asks_for(result.before, relay) == (old self).has(relay)
+    }
+  }
+
+  claim if @layout.allows(wanted) {
+    succeeds or Switcher.carry_out failed _
+  } else {
+    fails Refusal and Switcher.carry_out never called and identical(@current, old @current)
+  }
+
   target = layout.route(@layout, wanted)
 
   // If it isn't known what's connected, everything opens, and there's nothing to go back to.
@@ -24,6 +51,10 @@ pub fn Switcher.begin(edit self, wanted: [Connection]) -> Transaction
 // Makes the connections that `begin` was asked for. The transaction is over even if this fails.
 pub fn Switcher.commit(edit self, take transaction: Transaction)
     fails Refusal | DeviceError | Interrupted | io.Error uses Device, Timer, files {
+  claim if succeeds { @has_just(old transaction.wanted) }
+  claim if @layout.allows(old transaction.wanted) { succeeds or Switcher.carry_out failed _ }
+  claim if (old self).has_just(old transaction.wanted) { Device.send never called }
+
   Transaction { wanted, .. } = take transaction
   @switch_to(wanted)
 }
@@ -32,6 +63,15 @@ pub fn Switcher.commit(edit self, take transaction: Transaction)
 // The transaction is over even if this fails.
 pub fn Switcher.roll_back(edit self, take transaction: Transaction)
     fails Refusal | DeviceError | Interrupted | io.Error uses Device, Timer, files {
+  claim if succeeds { @has_just(old transaction.before) }
+  claim if @layout.allows(old transaction.before) { succeeds or Switcher.carry_out failed _ }
+  claim if (old self).has_just(old transaction.before) { Device.send never called }
+
   Transaction { before, .. } = take transaction
   @switch_to(before)
+}
+
+// Whether a relay is known to be closed.
+spec fn Switcher.has(self, relay: Relay) -> Bool {
+  @current is some(routing) and routing.has(relay)
 }
