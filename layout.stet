@@ -157,10 +157,12 @@ pub spec fn Layout.allows(self, connections: [Connection]) -> Bool {
   }
 }
 
+pub spec fn Layout.has_relay(self, relay: Relay) -> Bool {
+  1 <= relay.row <= @rows.size and 1 <= relay.column <= @columns.size
+}
+
 pub spec fn has_relays_of(layout: Layout, routing: Routing) -> Bool {
   every relay: Relay {
-    if routing.has(relay) {
-      1 <= relay.row <= layout.rows.size and 1 <= relay.column <= layout.columns.size
-    }
+    if routing.has(relay) { layout.has_relay(relay) }
   }
 }

@@ -48,6 +48,11 @@ pub unique type Switcher {
   claim if @current is some(routing) { layout.has_relays_of(@layout, routing) }
   claim every method { identical(@layout, old @layout) }
 
+  // No other call moves a count, and that includes any that's added later.
+  claim every pub method except [record_replacement] {
+    counts_each_close(old @wear_file, @wear_file)
+  }
+
 // Reads the counts in the matrix's own folder, and keeps other scripts out until the Switcher is
 // dropped. It doesn't touch the device.
 pub fn Switcher.open(take layout: Layout, take wear_folder: grants.Writable) -> Switcher
@@ -130,10 +135,8 @@ fn Switcher.carry_out(edit self, steps: [Step]) {
   // It only gives up if the device, a wait or the wear file lets it down.
   claim succeeds or not all_went_well() or WearFile.save failed _
 
-  // A relay's count goes up by one for each close that the device took, even if the call fails.
-  claim every relay: Relay {
-    @wear_file.tally(relay).closures == (old @wear_file).tally(relay).closures + closes_taken(relay)
-  }
+  // The counts are right even if the call fails.
+  claim counts_each_close(old @wear_file, @wear_file)
 
   earlier = replace(edit @taken, proof_only([]))
   for step in steps {
@@ -169,6 +172,19 @@ spec fn all_went_well() -> Bool {
   Device.send never failed and every Timer.sleep(_) returned ending { ending == :woke }
 }
 
+// A relay's count goes up by one for each close that the device took. One that failed may have
+// happened, so it's kept as unconfirmed.
+spec fn counts_each_close(was: WearFile, now: WearFile) -> Bool {
+  every relay: Relay {
+    now.tally(relay).closures == was.tally(relay).closures + closes_taken(relay)
+      and now.tally(relay).unconfirmed == was.tally(relay).unconfirmed + closes_failed(relay)
+  }
+}
+
 spec fn closes_taken(relay: Relay) -> Int {
   Device.send.calls.count(call => call.args.command == :close(relay) and call.result is not none)
+}
+
+spec fn closes_failed(relay: Relay) -> Int {
+  Device.send.calls.count(call => call.args.command == :close(relay) and call.result is none)
 }
