@@ -43,11 +43,21 @@ pub fn snapshot(tallies: Map<Relay, Tally>) -> Text {
 }
 
 pub fn parse(contents: [u8]) -> List<Record> fails DamagedWearFile {
+  // No line is passed over without a word, except for the last append if it's torn.
+  claim succeeds == is_readable(lines_of(contents))
+  claim if succeeds { result == records_in(lines_of(contents)[1..]) }
+
   lines = (contents.strip_suffix("\n") else contents).split('\n').list()
   if lines.first() != header.bytes { fail DamagedWearFile { line_number: 1 } }
 
   var records = List<Record>(), is_in_journal = false
   for index in 1..lines.size {
+    invariant records == records_in(lines[1..index])
+    invariant is_in_journal == any i in 1..index { lines[i] == journal_mark.bytes }
+    invariant every i in 1..index {
+      is_whole(lines[i]) or i == lines.size - 1 and fits_one_append(lines[i])
+    }
+
     // A crash can only tear the append that it interrupts.
     is_last_append = is_in_journal and index == lines.size - 1
 
@@ -62,6 +72,28 @@ pub fn parse(contents: [u8]) -> List<Record> fails DamagedWearFile {
 
   if not is_in_journal { fail DamagedWearFile { line_number: lines.size + 1 } }
   records
+}
+
+spec fn lines_of(contents: [u8]) -> [[u8]] {
+  (if contents.last() == '\n' { contents[..contents.size - 1] } else { contents }).parts('\n')
+}
+
+spec fn is_readable(lines: [[u8]]) -> Bool {
+  lines.first() == header.bytes
+    and (any i in 1..lines.size { lines[i] == journal_mark.bytes })
+    and every i in 1..lines.size {
+      is_whole(lines[i]) or i == lines.size - 1 and fits_one_append(lines[i])
+    }
+}
+
+spec fn is_whole(line: [u8]) -> Bool {
+  line == journal_mark.bytes or parse_record(line) is not none
+}
+
+spec fn records_in(lines: [[u8]]) -> [Record] {
+  line = lines.last() else return []
+  records_in(lines[..lines.size - 1])
+    + if parse_record(line) is some(record) { [record] } else { [] }
 }
 
 // Damage to newlines runs records together, and dropping such a line would lose counts that were
