@@ -9,6 +9,8 @@
 //     1 2 5210 1 c9ef4d7b   Later records are appended and synced one at a time.
 //     1 2 5211 0 bf2a17da
 
+part proofs/round_trip
+
 import crc
 import ./routing { Relay }
 
@@ -31,14 +33,23 @@ DamagedWearFile is Shown {
 }
 
 pub fn record_line(record: Record) -> Text {
+  claim is_line_for(result.bytes, record)
+
   Record { relay, tally } = record
   fields = "{relay.row} {relay.column} {tally.closures} {tally.unconfirmed}"
+  proof fields_read_back(record, fields.bytes)
+  proof checked_line_splits(fields.bytes, checksum(fields).bytes)
   "{fields} {checksum(fields)}\n"
 }
 
 // Returns a whole file, whose journal is empty.
 pub fn snapshot(tallies: Map<Relay, Tally>) -> Text {
+  claim spells(result.bytes, tallies)
+
   lines = tallies.map((relay, tally) => record_line(Record { relay, tally }))
+  spec records = tallies.map((relay, tally) => Record { relay, tally })
+  proof a_snapshot_reads_back(lines, records)
+  proof latest_of_distinct(records, tallies)
   "{header}\n{lines.join("")}{journal_mark}\n"
 }
 
@@ -55,7 +66,7 @@ pub fn parse(contents: [u8]) -> List<Record> fails DamagedWearFile {
     invariant records == records_in(lines[1..index])
     invariant is_in_journal == any i in 1..index { lines[i] == journal_mark.bytes }
     invariant every i in 1..index {
-      is_whole(lines[i]) or i == lines.size - 1 and fits_one_append(lines[i])
+      is_whole(lines[i]) or i == lines.size - 1 and may_be_torn(lines[i])
     }
 
     // A crash can only tear the append that it interrupts.
@@ -74,36 +85,18 @@ pub fn parse(contents: [u8]) -> List<Record> fails DamagedWearFile {
   records
 }
 
-spec fn lines_of(contents: [u8]) -> [[u8]] {
-  (if contents.last() == '\n' { contents[..contents.size - 1] } else { contents }).parts('\n')
-}
-
-spec fn is_readable(lines: [[u8]]) -> Bool {
-  lines.first() == header.bytes
-    and (any i in 1..lines.size { lines[i] == journal_mark.bytes })
-    and every i in 1..lines.size {
-      is_whole(lines[i]) or i == lines.size - 1 and fits_one_append(lines[i])
-    }
-}
-
-spec fn is_whole(line: [u8]) -> Bool {
-  line == journal_mark.bytes or parse_record(line) is not none
-}
-
-spec fn records_in(lines: [[u8]]) -> [Record] {
-  line = lines.last() else return []
-  records_in(lines[..lines.size - 1])
-    + if parse_record(line) is some(record) { [record] } else { [] }
-}
-
 // Damage to newlines runs records together, and dropping such a line would lose counts that were
 // saved. It shows as a line that's too long, or that goes on past a record and its newline's place.
 fn fits_one_append(line: [u8]) -> Bool {
+  claim result == may_be_torn(line)
+
   line.size <= max_record_size
     and every end in 0..line.size - 1 { parse_record(line[..end]) is none }
 }
 
 fn parse_record(line: [u8]) -> Record? {
+  claim result == record_in(line)
+
   (fields, given_checksum) = line.cut_last(' ')
   if try given_checksum != checksum(fields).bytes { return none }
 
@@ -138,4 +131,67 @@ pub proof fn replaying_again_changes_nothing(records: [Record], from: Size, rela
   require from <= records.size
 
   claim latest(records + records[from..], relay) == latest(records, relay)
+}
+
+// What's written reads back: `snapshot` spells its tallies, and an appended record keeps that true.
+pub proof fn it_reads_back(contents: [u8], tallies: Map<Relay, Tally>) {
+  require spells(contents, tallies)
+
+  claim replay(parse(contents)) == tallies
+}
+
+// A file with nothing torn, whose latest records are these tallies.
+pub spec fn spells(contents: [u8], tallies: Map<Relay, Tally>) -> Bool {
+  is_intact(contents) and every relay: Relay {
+    latest(records_in(lines_of(contents)[1..]), relay) == tallies.get(relay)
+  }
+}
+
+spec fn is_intact(contents: [u8]) -> Bool {
+  lines = lines_of(contents)
+  contents.last() == '\n' and is_readable(lines) and every i in 1..lines.size { is_whole(lines[i]) }
+}
+
+pub spec fn is_line_for(line: [u8], record: Record) -> Bool {
+  line.last() == '\n'
+    and not line[..line.size - 1].has('\n')
+    and record_in(line[..line.size - 1]) == record
+}
+
+spec fn lines_of(contents: [u8]) -> [[u8]] {
+  (if contents.last() == '\n' { contents[..contents.size - 1] } else { contents }).parts('\n')
+}
+
+spec fn is_readable(lines: [[u8]]) -> Bool {
+  lines.first() == header.bytes
+    and (any i in 1..lines.size { lines[i] == journal_mark.bytes })
+    and every i in 1..lines.size {
+      is_whole(lines[i]) or i == lines.size - 1 and may_be_torn(lines[i])
+    }
+}
+
+spec fn is_whole(line: [u8]) -> Bool { line == journal_mark.bytes or record_in(line) is not none }
+
+spec fn records_in(lines: [[u8]]) -> [Record] {
+  line = lines.last() else return []
+  records_in(lines[..lines.size - 1]) + if record_in(line) is some(record) { [record] } else { [] }
+}
+
+spec fn may_be_torn(line: [u8]) -> Bool {
+  line.size <= max_record_size and every end in 0..line.size - 1 { record_in(line[..end]) is none }
+}
+
+// A record is four numbers, and then their checksum.
+spec fn record_in(line: [u8]) -> Record? {
+  opaque
+  if line.size > Size.max_items() { return none }
+
+  (fields, sum) = line.cut_last(' ')
+  [row, column, closures, unconfirmed] = fields.parts(' ') else return none
+  if sum != checksum(fields).bytes { return none }
+
+  relay = Relay { row: try row.to_int(), column: try column.to_int() }
+  (sure, unsure) = (try closures.to_int(), try unconfirmed.to_int())
+  if sure < 0 or unsure < 0 { return none }
+  Record { relay, tally: Tally { closures: sure, unconfirmed: unsure } }
 }
