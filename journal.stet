@@ -147,6 +147,16 @@ pub spec fn spells(contents: [u8], tallies: Map<Relay, Tally>) -> Bool {
   }
 }
 
+pub spec fn is_updated(
+  before: Map<Relay, Tally>,
+  record: Record,
+  after: Map<Relay, Tally>,
+) -> Bool {
+  every relay: Relay {
+    after.get(relay) == if relay == record.relay { some(record.tally) } else { before.get(relay) }
+  }
+}
+
 spec fn is_intact(contents: [u8]) -> Bool {
   lines = lines_of(contents)
   contents.last() == '\n' and is_readable(lines) and every i in 1..lines.size { is_whole(lines[i]) }

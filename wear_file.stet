@@ -28,11 +28,27 @@ pub type WearFile {
   // This is none at the start and after a failure, when the file may end in bytes that are torn or
   // not on the disk. Nothing may be appended to those, so the next write is a snapshot.
   journal: OpenJournal? = none,
+
+  // The last snapshot that was saved, and the records that have been synced since.
+  written: ProofOnly<List<u8>> = proof_only([]),
 }
+  // Unless a write has failed, a restart would read back just the tallies that are in memory.
+  claim if @journal is not none { journal.spells(@written, @tallies) }
+  claim every method { succeeds == (@journal is not none) }
 
 type OpenJournal { file: io.File, records_left: Int }
 
 pub fn open(take folder: grants.Writable) -> WearFile fails InUse | DamagedWearFile | io.Error {
+  claim before grants.Readable.read(_, name) { name == file_name and Disk.lock returned :done }
+
+  // The counts are the file's. They only start from zero if it's missing.
+  claim if succeeds {
+    (any grants.Readable.read(_) returned contents {
+      result.tallies == journal.replay(journal.parse(contents))
+    })
+      or result.tallies.is_empty() and any grants.Readable.read(_) failed e { e.reason == :missing }
+  }
+
   folder.make_folders(".")
   lock = folder.open(lock_name, :open_or_create, none)
   match Disk.lock(lock.handle, 0, 1, :exclusive) {
@@ -76,14 +92,45 @@ fn WearFile.save_or_undo(edit self, relay: Relay, tally: Tally) fails io.Error {
 
 // The tally changes in memory even if it can't be written.
 fn WearFile.save(edit self, relay: Relay, tally: Tally) fails io.Error {
+  // `written` is what the disk was really given, and it's been made durable.
+  claim grants.Writable.save.calls.size + io.File.add.calls.size <= 1
+  claim if succeeds {
+    (any grants.Writable.save(_, name, data) returned _ { name == file_name and @written == data })
+      or (any io.File.add(_, data) returned _ { @written == old @written + data })
+  }
+
+  claim if succeeds {
+    after io.File.add(_) returned _ { io.File.sync returned _ }
+  }
+
+  // Even a snapshot that's followed by a failure has every count.
+  claim before grants.Writable.save(_, _, data) {
+    every tallies: Map<Relay, Tally> {
+      if journal.is_updated(old @tallies, Record { relay, tally }, tallies) {
+        journal.spells(data, tallies)
+      }
+    }
+  }
+
+  claim before io.File.add(_, data) {
+    old @journal is not none and journal.is_line_for(data, Record { relay, tally })
+  }
+
+  spec earlier = @tallies
   @tallies[relay] = tally
 
   if @journal.take() is some(open) and open.records_left > 0 {
-    open.file.add(journal.record_line(Record { relay, tally }))
+    record = Record { relay, tally }
+    line = journal.record_line(record)
+    open.file.add(line)
     open.file.sync()
+    proof journal.an_append_reads_back(@written, earlier, line.bytes, record, @tallies)
+    @written = proof_only(@written + line.bytes)
     @journal = OpenJournal { file: open.file, records_left: open.records_left - 1 }
   } else {
-    @folder.save(file_name, journal.snapshot(@tallies))
+    snapshot = journal.snapshot(@tallies)
+    @folder.save(file_name, snapshot)
+    @written = proof_only(snapshot.bytes)
     file = @folder.open(file_name, :write, none)
     @journal = OpenJournal { file, records_left: max(min_journal_records, @tallies.size) }
   }

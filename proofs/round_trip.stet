@@ -47,10 +47,7 @@ pub proof fn an_append_reads_back(
   record: Record,
   after: Map<Relay, Tally>,
 ) {
-  require spells(contents, before), is_line_for(line, record)
-  require every relay: Relay {
-    after.get(relay) == if relay == record.relay { some(record.tally) } else { before.get(relay) }
-  }
+  require spells(contents, before), is_line_for(line, record), is_updated(before, record, after)
 
   claim spells(contents + line, after)
 
