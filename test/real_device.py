@@ -2,6 +2,7 @@
 """Runs the built demo with a pseudo-terminal as its device, a real disk and real kills."""
 
 import collections
+import fcntl
 import os
 import pty
 import re
@@ -57,6 +58,13 @@ with tempfile.TemporaryDirectory() as folder:
 
     for device in ["/dev/full", f"{folder}/unplugged"]:
         assert subprocess.run(command(device), capture_output=True).returncode == 1
+
+    # Another process has the lock, so the demo has to stop before it touches the device.
+    with open(f"{folder}/wear/wear.lock", "r+") as lock:
+        fcntl.lockf(lock, fcntl.LOCK_EX)
+        refused = subprocess.run(command(), capture_output=True, text=True)
+    assert refused.returncode == 1 and "another script is using" in refused.stderr, refused
+    assert take_commands() == []
 
     for kill in range(KILLS):
         with subprocess.Popen(command(), stdout=subprocess.DEVNULL) as process:
