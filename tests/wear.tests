@@ -52,6 +52,30 @@ test "a close that fails is unconfirmed, and counts toward the rated life" {
   expect switcher.wear_of(link("psu", "scope")).unconfirmed == 0
 }
 
+test "relays rated for millions are ranked by the most that they may have closed" {
+  // A lab's file is spelled out, with checksums from zlib.
+  Fs.write_file(
+    "wear/wear.txt",
+    """
+      relay wear 1: row column closures unconfirmed checksum
+      1 1 8999999 0 c3030569
+      1 2 9000001 0 9e490458
+      1 3 8999998 5 eac72210
+      journal
+
+      """,
+  )
+
+  layout = Layout(["a"], ["x", "y", "z"], settle_time, rated_life: 10_000_000)
+  var switcher = Switcher.open(layout, grants.writable("wear"))
+  expect near(switcher, 90) == [link("a", "z"), link("a", "y")]
+
+  switcher.switch_to([link("a", "x")])
+  _ = take switcher
+  worn = Switcher.open(layout, grants.writable("wear")).near_rated_life()
+  expect worn.map(wear => wear.closures) == [8_999_998, 9_000_001, 9_000_000]
+}
+
 test "counts follow a relay's place, and survive a script that describes less of the matrix" {
   var first = start()
   first.switch_to([link("psu", "dut"), link("load", "meter")])
