@@ -67,8 +67,6 @@ pub proof fn a_plan_settles(history: [Step], current: Routing?, wanted: Routing)
     proved.ends_at_what_was_wanted(middle, current, wanted)
     carries_on(start, history, middle, steps, steps.size, relay)
   }
-
-  prove steps.is_empty() or steps.last() == :settle
 }
 
 // The relays to start a plan's proof from. If they aren't known, only `relay` matters.
@@ -99,26 +97,5 @@ proof fn carries_on(
         or not may_conduct(start, all, history.size + done, relay))
   }
 
-  if done > 0 {
-    carries_on(start, history, middle, steps, done - 1, relay)
-  } else {
-    later_steps_change_nothing(start, history, steps, history.size, relay)
-  }
-}
-
-proof fn later_steps_change_nothing(
-  start: [Relay],
-  history: [Step],
-  steps: [Step],
-  done: Int,
-  relay: Relay,
-) {
-  require 0 <= done <= history.size
-
-  claim is_closed(start, history + steps, done, relay) == is_closed(start, history, done, relay)
-  claim may_conduct(start, history + steps, done, relay) == may_conduct(start, history, done, relay)
-
-  if done > 0 {
-    later_steps_change_nothing(start, history, steps, done - 1, relay)
-  }
+  if done > 0 { carries_on(start, history, middle, steps, done - 1, relay) }
 }

@@ -80,8 +80,6 @@ fn number_names(names: [Text], repeated: fn(Str) -> LayoutError) -> Map<Text, In
 
   var numbers = Map<Text, Int>()
   for index, name in names {
-    invariant is_numbering(numbers, names[..index])
-
     if numbers.has(name) { fail repeated(name) }
     numbers[name] = index + 1
   }

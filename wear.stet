@@ -22,10 +22,6 @@ pub fn Switcher.wear(self) -> List<Wear> {
 
   var all = List<Wear>()
   for row in 1..=@layout.rows.size {
-    invariant every relay: Relay {
-      if @layout.has_relay(relay) and relay.row < row { all.any(wear => wear.relay == relay) }
-    }
-
     for column in 1..=@layout.columns.size {
       invariant every relay: Relay {
         if @layout.has_relay(relay)

@@ -11,10 +11,6 @@ proof fn fields_read_back(record: Record, fields: [u8]) {
   require fields == row + [' '] + column + [' '] + closures + [' '] + unconfirmed
 
   claim fields.parts(' ') == [row, column, closures, unconfirmed], not fields.has('\n')
-
-  parts_join(row, ' ', column)
-  parts_join(row + [' '] + column, ' ', closures)
-  parts_join(row + [' '] + column + [' '] + closures, ' ', unconfirmed)
 }
 
 proof fn checked_line_splits(fields: [u8], sum: [u8]) {
@@ -25,8 +21,6 @@ proof fn checked_line_splits(fields: [u8], sum: [u8]) {
   claim if line.size <= 1 << 48 {
     line.cut_last(' ').0 == fields and line.cut_last(' ').1 == sum
   }
-
-  prove line[fields.size] == ' '
 }
 
 // Adding a line that has no newline but its last adds just that line.
@@ -36,8 +30,6 @@ proof fn adds_a_line(contents: [u8], line: [u8]) {
   claim lines_of(contents + line) == lines_of(contents) + [line[..line.size - 1]]
 
   parts_join(contents[..contents.size - 1], '\n', line[..line.size - 1])
-  prove (contents + line)[..contents.size + line.size - 1]
-    == contents[..contents.size - 1] + ['\n'] + line[..line.size - 1]
 }
 
 pub proof fn an_append_reads_back(
@@ -52,8 +44,6 @@ pub proof fn an_append_reads_back(
   claim spells(contents + line, after)
 
   adds_a_line(contents, line)
-  prove lines_of(contents + line)[1..] == lines_of(contents)[1..] + [line[..line.size - 1]]
-  prove records_in(lines_of(contents + line)[1..]) == records_in(lines_of(contents)[1..]) + [record]
 }
 
 spec fn is_snapshot_start(contents: [u8], records: [Record]) -> Bool {
@@ -73,11 +63,6 @@ proof fn records_follow_the_header(lines: [Text], records: [Record]) {
     spec earlier = header.bytes + ['\n'] + lines[..lines.size - 1].join("")
     records_follow_the_header(lines[..lines.size - 1], records[..records.size - 1])
     adds_a_line(earlier, line.bytes)
-    prove header.bytes + ['\n'] + lines.join("") == earlier + line.bytes
-    prove lines_of(earlier + line.bytes)[1..]
-      == lines_of(earlier)[1..] + [line.bytes[..line.size - 1]]
-  } else {
-    parts_one(header.bytes, '\n')
   }
 }
 
@@ -91,9 +76,6 @@ proof fn a_snapshot_reads_back(lines: [Text], records: [Record]) {
 
   records_follow_the_header(lines, records)
   adds_a_line(start, journal_mark.bytes + ['\n'])
-  prove record_in(journal_mark.bytes) is none
-  prove lines_of(contents)[1..] == lines_of(start)[1..] + [journal_mark.bytes]
-  prove lines_of(contents)[lines_of(start).size] == journal_mark.bytes
 }
 
 proof fn latest_of_distinct(records: [Record], tallies: Map<Relay, Tally>) {
