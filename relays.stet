@@ -132,8 +132,9 @@ fn Switcher.carry_out(edit self, steps: [Step]) {
 
   claim if succeeds { steps_taken() == steps.size and all_went_well() }
 
-  // It only gives up if the device, a wait or the wear file lets it down.
+  // It gives up if the device, a wait or the wear file lets it down, and for no other reason.
   claim succeeds or not all_went_well() or WearFile.save failed _
+  claim if succeeds { WearFile.save never failed }
 
   // The counts are right even if the call fails.
   claim counts_each_close(old @wear_file, @wear_file)

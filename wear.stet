@@ -60,6 +60,7 @@ pub fn Switcher.near_rated_life(self, percent: Percent = 90) -> List<Wear> {
 // Starts a relay's counts again from zero, once a technician has put in a new one.
 pub fn Switcher.record_replacement(edit self, connection: Connection) fails Refusal | io.Error
     uses files {
+  claim if @layout.has_names_of(connection) { succeeds or WearFile.save failed _ }
   claim every relay: Relay {
     @wear_file.tally(relay)
       == if succeeds and @layout.joins(relay, connection) {

@@ -68,6 +68,8 @@ pub fn WearFile.tally(self, relay: Relay) -> Tally { @tallies.get(relay) else Ta
 
 // Saves that a relay is about to be closed. If this fails, the relay has to stay open.
 pub fn WearFile.expect_closure(edit self, relay: Relay) fails io.Error {
+  claim @has_added(old self, relay, 0, if succeeds { 1 } else { 0 })
+
   tally = @tally(relay)
   @save_or_undo(relay, Tally { ..tally, unconfirmed: tally.unconfirmed + 1 })
 }
@@ -75,6 +77,7 @@ pub fn WearFile.expect_closure(edit self, relay: Relay) fails io.Error {
 // Counts a closure that was expected. If it can't be saved now, the next write saves it.
 pub fn WearFile.confirm_closure(edit self, relay: Relay) fails io.Error {
   require @tally(relay).unconfirmed > 0
+  claim @has_added(old self, relay, 1, -1)
 
   Tally { closures, unconfirmed } = @tally(relay)
   @save(relay, Tally { closures: closures + 1, unconfirmed: unconfirmed - 1 })
@@ -134,4 +137,17 @@ fn WearFile.save(edit self, relay: Relay, tally: Tally) fails io.Error {
     file = @folder.open(file_name, :write, none)
     @journal = OpenJournal { file, records_left: max(min_journal_records, @tallies.size) }
   }
+}
+
+// Only this relay's tally differs from what it was, and by these amounts.
+spec fn WearFile.has_added(
+  self,
+  was: WearFile,
+  relay: Relay,
+  closures: Int,
+  unconfirmed: Int,
+) -> Bool {
+  @tally(relay).closures == was.tally(relay).closures + closures
+    and @tally(relay).unconfirmed == was.tally(relay).unconfirmed + unconfirmed
+    and every other: Relay { other == relay or @tally(other) == was.tally(other) }
 }
