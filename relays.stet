@@ -61,6 +61,12 @@ pub fn Switcher.open(take layout: Layout, take wear_folder: grants.Writable) -> 
     identical(result.layout, old layout) and result.current is none
   }
 
+  claim if succeeds {
+    any wear_file.open(_) returned opened {
+      every relay: Relay { result.wear_file.tally(relay) == opened.tally(relay) }
+    }
+  }
+
   Switcher { layout, wear_file: wear_file.open(wear_folder) }
 }
 
