@@ -19,6 +19,7 @@
 - Opening a Switcher doesn't touch the device, and nor does dropping one. Relays stay as the script left them.
 - While one script has the wear folder, another's `Switcher.open` fails at once with `InUse`, even if it only wants the counts.
 - A relay isn't closed unless the wear file can be written first. Relays still open on a full disk.
+- If the wear file can't be written just after a relay has closed, the switch fails, and the next write saves that closure. If the script ends first, a restart may show it as unconfirmed.
 - A relay that's past its rated life still switches.
 - A rollback's closures are counted like any others. If the connections weren't known at `begin`, it leaves everything open.
 - A commit or a rollback that fails still ends its transaction.

@@ -52,7 +52,7 @@ Give each matrix one wear folder, which all of its scripts use. The folder's loc
 
 **The device** gets the lines `ROUT:OPEN:ALL`, `ROUT:OPEN (@1!2)` and `ROUT:CLOS (@1!2)`, where 1 is the row and 2 the column. For another protocol, provide the port `Device` yourself, with a blocking write. Nothing is read back, so a script's first switch begins by opening every relay, and so does the next one after a failure.
 
-**A closure is `unconfirmed`** if its write failed, or the script died just as it was sent. The true count is then between `closures` and `closures + unconfirmed`, and `near_rated_life` goes by the higher one.
+**A closure is `unconfirmed`** if its write failed, the script died just as it was sent, or the script ended before its count could be saved. The true count is then between `closures` and `closures + unconfirmed`, and `near_rated_life` goes by the higher one.
 
 **The demo,** demo/main.stet, uses a transaction. This runs it with your terminal as the matrix:
 
@@ -80,17 +80,40 @@ test "the supply is off the board before the generator is on it" {
 ```
 
 ## What's proved
+These hold for a matrix and a request of any size.
+
+**Plans**
 - In every plan, each open comes before each close, with a wait to settle between them.
 - No step of a plan joins two sources on a column, even if an opened relay conducts until that wait is over, and whatever an earlier script left closed.
 - A plan ends with just the wanted relays closed, and never closes one that's closed already.
 - A plan to reach the current set is empty.
-- A switch takes its plan's steps in order, and sends nothing after a failed write or a wait that was cut short.
-- In a switch, a relay's count in memory goes up by one for each close that the device accepts, and by nothing else.
-- Replaying the journal's records gives each relay the totals in its latest one, so going over them again changes no count.
+
+**Switching**
+- From one call to the next, a Switcher is never wrong about which relays its commands have left closed. After a failure that may have moved one, it doesn't claim to know. So the rules about plans hold across any mix of switches, transactions and failures.
+- A switch takes its plan's steps in order, and sends nothing after a failed write or a wait that was cut short. Nothing else in the package sends a command.
+- A `switch_to` that succeeds leaves just the connections that it was asked for, going by the names' places in the layout. `connections()` lists just those.
+- A request is refused just when it has an unknown name or two rows on one column, and nothing is then sent. Any other only fails if the device, a wait or the wear file does.
+- Asking for the connections that are known to be there sends nothing.
+- `begin` closes nothing, and leaves the connections that were both there and wanted. `commit` leaves those that `begin` was asked for, and `roll_back` those that were known to be there before it.
+
+**Wear**
+- A relay's count in memory goes up by one for each close that the device accepts, and `unconfirmed` does for each that fails. Only `record_replacement` changes them otherwise, and only for its own relay.
+- A close is saved as unconfirmed before it's sent. A save that succeeds has given the disk, and synced, bytes that read back as just the counts in memory. That's so for counts of any size.
+- Opening takes the counts from the wear file, after it has the lock. They only start from zero if the file is missing.
+- Reading the file passes over no bad line, except a last one in the journal that's taken for a torn write. That one is at most 91 bytes, and doesn't go on past a whole record. Each relay gets the totals in its latest record, so going over the records again changes no count.
+- `wear()` has every relay, and it and `wear_of` give each its own names and counts. `near_rated_life` lists just those that have reached the percentage.
+
+The proofs stop at the port `Device`, and at the calls that read and write the wear file.
 
 ## What's only tested
-- Turning names into relays, the device's lines, what transactions ask for, and the wear reports.
-- Writing and parsing the wear file, and so that counts survive a restart. That's tested with simulated disk faults, crashes and power cuts, and with real kills.
+- The lines that `DeviceFile` writes, and `FakeMatrix`.
+- That records are appended to the file that was saved, that the disk holds what it was given, and so that counts survive a crash. That's tested with simulated disk faults, crashes, torn writes and power cuts, and with real kills.
+- That a script which runs out of time during a close still saves that closure.
+- That the checksum notices damage. Nothing can notice a journal that has lost whole lines, and damage to just its last record looks like a torn write.
 - That scripts which share a wear folder take turns.
+- That a Transaction can't be dropped or used twice, and a Switcher can't be copied. The compiler enforces those, and a test has it refuse such scripts.
+- Which layouts are refused, what a refusal says, and the order of the lists that are returned.
 
-It hasn't been run on a real matrix. All of the above assumes that the device obeys each write that succeeds within the settle time, and that nothing else switches it.
+That a count doesn't overflow 63 bits is checked at run time.
+
+It hasn't been run on a real matrix. All of the above assumes that the device obeys each write that succeeds within the settle time, that a Switcher keeps the same device, and that nothing else switches it or writes its wear file.
