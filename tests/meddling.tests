@@ -1,9 +1,11 @@
 // People and other programs change the wear folder while a script is running.
 
 import io
-import relays { Device, FakeMatrix }
+import relays { Connection, Device, FakeMatrix, InUse, Switcher }
+import sim
 import system { FakeDisk }
-import ./bench { at, link, settle_time, start }
+import tasks
+import ./bench { at, layout, link, settle_time, start }
 
 with Device = FakeMatrix(release_time: settle_time)
 with Fs, Disk, FileInfo, FileControl = FakeDisk.new()
@@ -20,4 +22,88 @@ test "a script whose lock was removed doesn't join its source to another script'
   expect first.switch_to([link("psu", "dut")]) fails io.Error { path: "wear.lock", .. }
   expect Device.closed.keys() == [at(2, 1)] and not Device.has_joined_sources
   expect start().wear_of(link("siggen", "dut")).closures == 1
+}
+
+type Meddling = remove_lock | replace_lock | swap_folder_for_a_copy
+
+fn meddle(meddling: Meddling) {
+  match meddling {
+    :remove_lock => if io.exists("wear/wear.lock") { io.remove("wear/wear.lock") }
+    :replace_lock => io.save("wear/wear.lock", "")
+    :swap_folder_for_a_copy => {
+      io.make_folders("old")
+      backup: Path = "old/{io.list_names("old").size}"
+      io.rename("wear", backup)
+      io.make_folders("wear")
+      for name in io.list_names(backup) { io.save("wear/{name}", io.read("{backup}/{name}")) }
+    }
+  }
+}
+
+type Source = psu | siggen
+type Slot = Int where 0 <= it < 2
+type Event = ask(Slot, Source?) | restart(Slot) | meddle(Meddling)
+type Events = List<Event> where it.size <= 14
+
+fn feeding_dut(source: Source?) -> List<Connection> {
+  if source is some(row) { [link(row.name, "dut")] } else { [] }
+}
+
+fn is_just_what_is_closed(connections: [Connection]) -> Bool {
+  Device.closed == Set.of(connections.map(connection => layout().relay(connection)))
+}
+
+test "whatever is done to the folder, no script spoils another's paths or counts" (events: Events) {
+  // `owner` is the script that started last, until its lock is taken away.
+  var scripts: List<Switcher?> = [start(), none], owner: Slot? = 0
+  for event in events {
+    match event {
+      :ask(slot, source) => if edit scripts[slot] is some(switcher) {
+        switcher.switch_to(feeding_dut(source)) catch io.Error(_) {
+          expect owner != slot
+          continue
+        }
+
+        expect is_just_what_is_closed(feeding_dut(source))
+      }
+      :restart(slot) => {
+        scripts[slot] = none
+        scripts[slot] = start() catch InUse {} { continue }
+        owner = slot
+      }
+      :meddle(meddling) => {
+        meddle(meddling)
+        owner = none
+      }
+    }
+  }
+
+  expect not Device.has_joined_sources
+  if owner is some(slot) and scripts[slot] is some(last) and last.connections() is some(known) {
+    expect is_just_what_is_closed(known)
+  }
+
+  scripts.clear()
+  expect start().wear().all(wear => wear.closures == Device.closures(wear.relay))
+}
+
+test "a script that loses its lock in the middle of a switch joins no sources" {
+  meddling = each(Meddling.all)
+  var first = start()
+  first.switch_to([link("load", "scope")])
+
+  simulate(
+    only: [:slow],
+    () => tasks.all(
+      () => first.switch_to([link("psu", "dut")]) catch io.Error(_) {},
+      () => {
+        _ = tasks.sleep(5ms * Sim.below(4))
+        meddle(meddling)
+        var second = start()
+        second.switch_to([link("siggen", "dut")])
+      },
+    ),
+  )
+
+  expect not Device.has_joined_sources and is_just_what_is_closed([link("siggen", "dut")])
 }
