@@ -138,15 +138,27 @@ fn Switcher.carry_out(edit self, steps: [Step]) {
 
   claim if succeeds { steps_taken() == steps.size and all_went_well() }
 
-  // It gives up if the device, a wait or the wear file lets it down, and for no other reason.
-  claim succeeds or not all_went_well() or WearFile.save failed _
+  // It gives up if the device, a wait or the wear folder lets it down, and for no other reason.
+  claim succeeds or not all_went_well() or WearFile.save failed _ or WearFile.check_lock failed _
   claim if succeeds { WearFile.save never failed }
+
+  // No relay closes, and no switch succeeds, once the lock is found to be lost.
+  claim before Device.send(command) { command is not :close(_) or has_lock() }
+  claim if succeeds { has_lock() }
 
   // The counts are right even if the call fails.
   claim counts_each_close(old @wear_file, @wear_file)
 
   earlier = replace(edit @taken, proof_only([]))
+
+  // Relays still open whatever is wrong with the folder, unless they may be another script's now.
+  @wear_file.check_lock() catch e {
+    if e.reason is :changed { fail e }
+  }
+
   for step in steps {
+    invariant counts_each_close(old @wear_file, @wear_file)
+
     match step {
       :send(:close(relay)) => @close(relay)
       :send(command) => Device.send(command)
@@ -154,6 +166,7 @@ fn Switcher.carry_out(edit self, steps: [Step]) {
     }
   }
 
+  @wear_file.check_lock()
   @taken = proof_only(earlier + steps)
 }
 
@@ -172,6 +185,8 @@ spec fn Switcher.has_just(self, connections: [Connection]) -> Bool {
   @current is some(routing)
     and every relay: Relay { routing.has(relay) == @layout.asks_for(connections, relay) }
 }
+
+spec fn has_lock() -> Bool { last WearFile.check_lock returned _ }
 
 spec fn steps_taken() -> Int { Device.send.calls.size + Timer.sleep.calls.size }
 

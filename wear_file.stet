@@ -64,6 +64,13 @@ pub fn open(take folder: grants.Writable) -> WearFile fails InUse | DamagedWearF
   WearFile { folder, lock, tallies: journal.replay(records) }
 }
 
+// A lock only keeps other scripts out while its file is in the folder. This fails with `:missing`
+// if that's gone, and with `:changed` if there's a new one, which another script may have locked.
+pub fn WearFile.check_lock(self) fails io.Error {
+  named = @folder.readable.stat(lock_name) else fail @lock.error(:missing)
+  if not named.is_same_file(@lock.stat()) { fail @lock.error(:changed) }
+}
+
 pub fn WearFile.tally(self, relay: Relay) -> Tally { @tallies.get(relay) else Tally {} }
 
 // Saves that a relay is about to be closed. If this fails, the relay has to stay open.
@@ -119,24 +126,34 @@ fn WearFile.save(edit self, relay: Relay, tally: Tally) fails io.Error {
     old @journal is not none and journal.is_line_for(data, Record { relay, tally })
   }
 
+  // Without the lock, a write could wipe out another script's counts.
+  claim before grants.Writable.save(_) { WearFile.check_lock returned _ }
+  claim before io.File.add(_) { WearFile.check_lock returned _ }
+
   spec earlier = @tallies
   @tallies[relay] = tally
+  last = @journal.take()
+  @check_lock()
 
-  if @journal.take() is some(open) and open.records_left > 0 {
+  next = if take last is some(open) and open.records_left > 0 {
     record = Record { relay, tally }
     line = journal.record_line(record)
     open.file.add(line)
     open.file.sync()
     proof journal.an_append_reads_back(@written, earlier, line.bytes, record, @tallies)
     @written = proof_only(@written + line.bytes)
-    @journal = OpenJournal { file: open.file, records_left: open.records_left - 1 }
+    OpenJournal { file: open.file, records_left: open.records_left - 1 }
   } else {
     snapshot = journal.snapshot(@tallies)
     @folder.save(file_name, snapshot)
     @written = proof_only(snapshot.bytes)
     file = @folder.open(file_name, :write, none)
-    @journal = OpenJournal { file, records_left: max(min_journal_records, @tallies.size) }
+    OpenJournal { file, records_left: max(min_journal_records, @tallies.size) }
   }
+
+  // A write can take long, and a relay may be about to close.
+  @check_lock()
+  @journal = next
 }
 
 // Only this relay's tally differs from what it was, and by these amounts.

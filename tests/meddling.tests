@@ -24,6 +24,19 @@ test "a script whose lock was removed doesn't join its source to another script'
   expect start().wear_of(link("siggen", "dut")).closures == 1
 }
 
+test "a script whose lock was removed still opens its relays, until another script starts" {
+  var first = start()
+  first.switch_to([link("psu", "dut")])
+  io.remove("wear/wear.lock")
+  expect first.switch_to([]) fails io.Error { reason: :missing, .. }
+  expect Device.closed.is_empty()
+
+  _ = start()
+  Device.commands = []
+  expect first.switch_to([]) fails io.Error { reason: :changed, .. }
+  expect Device.commands.is_empty()
+}
+
 type Meddling = remove_lock | replace_lock | swap_folder_for_a_copy
 
 fn meddle(meddling: Meddling) {
