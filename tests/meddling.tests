@@ -37,6 +37,17 @@ test "a script whose lock was removed still opens its relays, until another scri
   expect Device.commands.is_empty()
 }
 
+test "closures are still saved after an editor has kept the wear file as its backup" {
+  var switcher = start()
+  switcher.switch_to([link("psu", "dut")])
+  io.rename("wear/wear.txt", "wear/wear.txt~")
+  io.save("wear/wear.txt", io.read("wear/wear.txt~"))
+
+  switcher.switch_to([link("siggen", "dut")])
+  _ = take switcher
+  expect start().wear_of(link("siggen", "dut")).closures == 1
+}
+
 type Meddling = remove_lock | replace_lock | swap_folder_for_a_copy
 
 fn meddle(meddling: Meddling) {
