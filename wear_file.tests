@@ -1,3 +1,4 @@
+import file_changes
 import system { FakeDisk }
 
 const relay = Relay { row: 1, column: 2 }
@@ -129,4 +130,46 @@ test "a run changes no count but those of the relays that it closes" (saved: Map
   closures_in_one_run(2)
   expected[relay].closures += 2
   expect reopen().tallies == expected
+}
+
+type Change = remove | move_away | swap_for(Contents) | overwrite_with(Contents)
+type Contents = the_same | an_older_copy | cut_short(u8) | flipped(u8)
+type Row = Int where 1 <= it <= 3
+type Changes = List<(Change?, Row)> where it.size <= 8
+
+fn Contents.bytes(self, older: [u8]) -> List<u8> {
+  var bytes = io.read("wear/wear.txt")
+  match self {
+    :the_same => {}
+    :an_older_copy => bytes = copy older
+    :cut_short(size) => bytes.truncate(size)
+    :flipped(at) => bytes[at % bytes.size] ^= 1
+  }
+
+  bytes
+}
+
+fn Change.make(self, older: [u8]) {
+  Fs.time += 1_000_000_000
+  match self {
+    :remove => io.remove("wear/wear.txt")
+    :move_away => io.rename("wear/wear.txt", "wear/moved.txt")
+    :swap_for(contents) => io.save("wear/wear.txt", contents.bytes(older))
+    :overwrite_with(contents) => {
+      bytes = contents.bytes(older)
+      file_changes.create("wear/wear.txt").add(bytes)
+    }
+  }
+}
+
+test "whatever has been done to the file, a save leaves every count in it" (changes: Changes) {
+  var wear = reopen()
+  wear.count_closures(1)
+  older = io.read("wear/wear.txt")
+
+  for (change, row) in changes {
+    if change is some(made) { made.make(older) }
+    wear.expect_closure(Relay { row, column: 1 })
+    expect journal.replay(journal.parse(io.read("wear/wear.txt"))) == wear.tallies
+  }
 }
