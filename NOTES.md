@@ -19,6 +19,7 @@
 - Opening a Switcher doesn't touch the device, and nor does dropping one. Relays stay as the script left them.
 - While one script has the wear folder, another's `Switcher.open` fails at once with `InUse`, even if it only wants the counts.
 - If wear.lock is removed or replaced while a script has it, or the whole folder is, that script's switches and saves fail from then on with an `io.Error` that names wear.lock. It closes no relay. It still opens them, unless there's a new lock file, since they may then be another script's. A new Switcher takes the lock again.
+- If wear.txt is removed, replaced or changed while a script has the folder, the script's next save writes all of its counts there again. So restore a backup only when no script is running.
 - A relay isn't closed unless the wear file can be written first. Relays still open on a full disk.
 - If the wear file can't be written just after a relay has closed, the switch fails, and the next write saves that closure. If the script ends first, a restart may show it as unconfirmed.
 - A relay that's past its rated life still switches.

@@ -36,7 +36,7 @@ pub type WearFile {
   claim if @journal is not none { journal.spells(@written, @tallies) }
   claim every method { succeeds == (@journal is not none) }
 
-type OpenJournal { file: io.File, records_left: Int }
+type OpenJournal { file: io.File, left_as: io.Stat, records_left: Int }
 
 pub fn open(take folder: grants.Writable) -> WearFile fails InUse | DamagedWearFile | io.Error {
   claim before grants.Readable.read(_, name) { name == file_name and Disk.lock returned :done }
@@ -130,30 +130,39 @@ fn WearFile.save(edit self, relay: Relay, tally: Tally) fails io.Error {
   claim before grants.Writable.save(_) { WearFile.check_lock returned _ }
   claim before io.File.add(_) { WearFile.check_lock returned _ }
 
+  claim before io.File.add(_) { WearFile.is_untouched returned true }
+
   spec earlier = @tallies
   @tallies[relay] = tally
   last = @journal.take()
   @check_lock()
 
-  next = if take last is some(open) and open.records_left > 0 {
+  next = if take last is some(open) and open.records_left > 0 and @is_untouched(open) {
     record = Record { relay, tally }
     line = journal.record_line(record)
     open.file.add(line)
     open.file.sync()
     proof journal.an_append_reads_back(@written, earlier, line.bytes, record, @tallies)
     @written = proof_only(@written + line.bytes)
-    OpenJournal { file: open.file, records_left: open.records_left - 1 }
+    left_as = open.file.stat()
+    OpenJournal { file: open.file, left_as, records_left: open.records_left - 1 }
   } else {
     snapshot = journal.snapshot(@tallies)
     @folder.save(file_name, snapshot)
     @written = proof_only(snapshot.bytes)
     file = @folder.open(file_name, :write, none)
-    OpenJournal { file, records_left: max(min_journal_records, @tallies.size) }
+    left_as = file.stat()
+    OpenJournal { file, left_as, records_left: max(min_journal_records, @tallies.size) }
   }
 
   // A write can take long, and a relay may be about to close.
   @check_lock()
   @journal = next
+}
+
+// If something else has moved, replaced or written the wear file, an append to it could be lost.
+fn WearFile.is_untouched(self, open: OpenJournal) -> Bool fails io.Error {
+  @folder.readable.stat(file_name) == open.left_as
 }
 
 // Only this relay's tally differs from what it was, and by these amounts.

@@ -34,6 +34,11 @@ test "the file stays small, and keeps its counts" {
   expect reopen().tally(relay) == Tally { closures: 1100 }
 }
 
+test "a file that nothing else has touched is appended to" {
+  closures_in_one_run(2)
+  expect Fs.files["wear/wear.txt"].utf8_lossy().cut_text("journal\n").1?.lines().size == 3
+}
+
 test "a second script is kept out until the first is done" {
   var first = reopen()
   first.count_closures(1)
