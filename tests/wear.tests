@@ -2,6 +2,7 @@ import grants
 import io
 import relays { Connection, Device, DeviceError, FakeMatrix, Layout, Switcher, Wear }
 import system { FakeDisk }
+import tasks
 import ./bench { at, link, settle_time, start }
 
 with Device = FakeMatrix(release_time: settle_time)
@@ -101,4 +102,19 @@ test "a relay that's been replaced starts from zero, once that's saved" {
   _ = take switcher
   Disk.restart(0)
   expect start().wear()[..2].map(wear => wear.closures) == [0, 2]
+}
+
+test "a call that ran out of time has changed no count after a restart" {
+  var switcher = start()
+  switcher.switch_to([link("psu", "dut")])
+  before = switcher.wear()
+
+  expect tasks.limit_waits(0s, () => if each(false, true) {
+    switcher.record_replacement(link("psu", "dut"))
+  } else {
+    switcher.switch_to([link("psu", "dut"), link("psu", "scope")])
+  }) fails io.Error { reason: :canceled, .. }
+
+  _ = take switcher
+  expect Device.closed.keys() == [at(1, 1)] and start().wear() == before
 }
