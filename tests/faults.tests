@@ -1,6 +1,6 @@
 // The rules that have to hold whatever fails.
 
-import relays { Command, Connection, Device, DeviceError, FakeMatrix, InUse, Interrupted }
+import relays { Command, Connection, Device, DeviceError, FakeMatrix, InUse, Interrupted, Switcher }
 import sim
 import system { FakeDisk }
 import tasks
@@ -57,6 +57,38 @@ test "a script that runs out of time still counts what it closed" {
   simulate(only: [:slow], () => tasks.limit_waits(1ms * Sim.below(80), () => run_script()))
   expect_no_harm()
   expect start().wear().all(wear => wear.closures == Device.closures(wear.relay))
+}
+
+// It stops at its first failure, so no later write can put the file right.
+fn run_until_a_failure(edit switcher: Switcher) {
+  {
+    for wanted in sets() { switcher.switch_to(wanted) }
+    switcher.record_replacement(link("psu", "dut"))
+  } catch _ {}
+}
+
+fn expect_a_restart_to_agree(take switcher: Switcher) {
+  counts = switcher.wear()
+  _ = take switcher
+  if each(false, true) { Disk.restart(0) }
+  expect start().wear() == counts and counts.all(wear => wear.unconfirmed == 0)
+}
+
+test "after any one disk fault, a restart has just the counts that the script had" {
+  var switcher = start()
+  Disk.failing_changes = [each(0..32)]
+  run_until_a_failure(edit switcher)
+  Disk.failing_changes = []
+  expect_a_restart_to_agree(switcher)
+}
+
+test "after any deadline, a restart has just the counts that the script had" {
+  var switcher = start()
+  simulate(only: [:slow], () => {
+    tasks.limit_waits(5ms * Sim.below(16), () => run_until_a_failure(edit switcher))
+  })
+
+  expect_a_restart_to_agree(switcher)
 }
 
 // Each write blocks for a second, as on a slow serial line.
