@@ -21,7 +21,7 @@
 - If wear.lock is removed or replaced while a script has it, or the whole folder is, that script's switches and saves fail from then on with an `io.Error` that names wear.lock. It closes no relay. It still opens them, unless there's a new lock file, since they may then be another script's. A new Switcher takes the lock again.
 - If wear.txt is removed, replaced or changed while a script has the folder, the script's next save writes all of its counts there again. So restore a backup only when no script is running.
 - A relay isn't closed unless the wear file can be written first. Relays still open on a full disk.
-- If the wear file can't be written just after a relay has closed, the switch fails, and the next write saves that closure. If the script ends first, a restart may show it as unconfirmed.
+- If a save fails or runs out of time, the call fails, and the right counts are saved again at once. If that fails too, the next write saves them. If the script ends first, a restart may show an unconfirmed closure for that relay, or the zeros from a `record_replacement` that failed.
 - A relay that's past its rated life still switches.
 - A rollback's closures are counted like any others. If the connections weren't known at `begin`, it leaves everything open.
 - A commit or a rollback that fails still ends its transaction.

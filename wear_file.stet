@@ -32,9 +32,11 @@ pub type WearFile {
   // The last snapshot that was saved, and the records that have been synced since.
   written: ProofOnly<List<u8>> = proof_only([]),
 }
-  // Unless a write has failed, a restart would read back just the tallies that are in memory.
+  // Unless the last write failed, a restart would read back just the tallies that are in memory.
   claim if @journal is not none { journal.spells(@written, @tallies) }
-  claim every method { succeeds == (@journal is not none) }
+  claim every method {
+    if succeeds { @journal is not none }
+  }
 
 type OpenJournal { file: io.File, left_as: io.Stat, records_left: Int }
 
@@ -78,30 +80,36 @@ pub fn WearFile.expect_closure(edit self, relay: Relay) fails io.Error {
   claim @has_added(old self, relay, 0, if succeeds { 1 } else { 0 })
 
   tally = @tally(relay)
-  @save_or_undo(relay, Tally { ..tally, unconfirmed: tally.unconfirmed + 1 })
+  @save_or_else(relay, Tally { ..tally, unconfirmed: tally.unconfirmed + 1 }, tally)
 }
 
-// Counts a closure that was expected. If it can't be saved now, the next write saves it.
+// Counts a closure that was expected, even if this fails.
 pub fn WearFile.confirm_closure(edit self, relay: Relay) fails io.Error {
   require @tally(relay).unconfirmed > 0
   claim @has_added(old self, relay, 1, -1)
 
   Tally { closures, unconfirmed } = @tally(relay)
-  @save(relay, Tally { closures: closures + 1, unconfirmed: unconfirmed - 1 })
+  confirmed = Tally { closures: closures + 1, unconfirmed: unconfirmed - 1 }
+  @save_or_else(relay, confirmed, confirmed)
 }
 
-pub fn WearFile.reset(edit self, relay: Relay) fails io.Error { @save_or_undo(relay, Tally {}) }
+pub fn WearFile.reset(edit self, relay: Relay) fails io.Error {
+  @save_or_else(relay, Tally {}, @tally(relay))
+}
 
-fn WearFile.save_or_undo(edit self, relay: Relay, tally: Tally) fails io.Error {
-  before = @tally(relay)
+// A save that fails may or may not have left its record in the file. So `fallback` is saved at
+// once, in case the script ends here. If that fails too, the next write saves it.
+fn WearFile.save_or_else(edit self, relay: Relay, tally: Tally, fallback: Tally) fails io.Error {
   @save(relay, tally) catch e {
-    @tallies[relay] = before
+    as_cleanup(() => @save(relay, fallback)) catch _ {}
     fail e
   }
 }
 
 // The tally changes in memory even if it can't be written.
 fn WearFile.save(edit self, relay: Relay, tally: Tally) fails io.Error {
+  claim succeeds == (@journal is not none)
+
   // `written` is what the disk was really given, and it's been made durable.
   claim grants.Writable.save.calls.size + io.File.add.calls.size <= 1
   claim if succeeds {

@@ -70,7 +70,7 @@ test "a closure that can't be expected leaves no trace" {
   var wear = reopen()
   wear.count_closures(each(0, 1))
   before = wear.tally(relay)
-  Fs.failing_syncs = 1
+  Fs.failing_syncs = each(1, 2)
   expect wear.expect_closure(relay) fails io.Error { .. }
   expect wear.tally(relay) == before
 }
@@ -78,7 +78,7 @@ test "a closure that can't be expected leaves no trace" {
 test "a closure that can't be saved is saved by the next write" {
   var wear = reopen()
   wear.expect_closure(relay)
-  Fs.failing_syncs = 1
+  Fs.failing_syncs = each(1, 2)
   expect wear.confirm_closure(relay) fails io.Error { .. }
   wear.expect_closure(Relay { row: 9, column: 9 })
   _ = take wear
