@@ -65,6 +65,11 @@ test "a wiped end that's longer than any record isn't taken for a torn append" {
   expect parse(contents) fails DamagedWearFile { .. }
 }
 
+test "a wiped end that held two closures isn't taken for a torn append" {
+  lost = line_for(5211, 1) + line_for(5212, 0) + line_for(5212, 1) + line_for(5213, 0)
+  expect parse(concat([sample, List.filled(lost.size, u8(0))])) fails DamagedWearFile { .. }
+}
+
 test "a changed byte before the last record is refused" {
   var contents = copy sample.bytes
   contents[each(0..sample.size - line_for(5211, 0).size)] ^= 1
