@@ -133,6 +133,17 @@ pub proof fn replaying_again_changes_nothing(records: [Record], from: Size, rela
   claim latest(records + records[from..], relay) == latest(records, relay)
 }
 
+// What `parse` passes over can't have been two records, even if damage has run them together.
+pub proof fn two_records_are_never_torn(line: [u8], first: [u8], second: [u8]) {
+  require record_in(first) is not none, record_in(second) is not none
+  require line.size == first.size + 1 + second.size
+
+  claim not may_be_torn(line)
+
+  a_record_is_not_short(first)
+  a_record_is_not_short(second)
+}
+
 // What's written reads back: `snapshot` spells its tallies, and an appended record keeps that true.
 pub proof fn it_reads_back(contents: [u8], tallies: Map<Relay, Tally>) {
   require spells(contents, tallies)

@@ -70,6 +70,21 @@ test "a wiped end that held two closures isn't taken for a torn append" {
   expect parse(concat([sample, List.filled(lost.size, u8(0))])) fails DamagedWearFile { .. }
 }
 
+test "a wiped end is refused, or costs just the last record" (appended: List<(u8, u32, u8)>) {
+  var contents = copy saved()
+  for (row, closures, unconfirmed) in appended + [(1, 0, 1), (1, 1, 0)] {
+    tally = Tally { closures, unconfirmed }
+    contents.add(record_line(Record { relay: Relay { ..relay, row }, tally }))
+  }
+
+  records = parse(contents)
+  for size in 1..=min(120, contents.size) {
+    var wiped = copy contents.bytes
+    wiped[contents.size - size..].fill(0)
+    expect (parse(wiped) catch DamagedWearFile(_) { continue }) == records[..records.size - 1]
+  }
+}
+
 test "a changed byte before the last record is refused" {
   var contents = copy sample.bytes
   contents[each(0..sample.size - line_for(5211, 0).size)] ^= 1

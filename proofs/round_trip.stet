@@ -88,3 +88,10 @@ proof fn latest_of_distinct(records: [Record], tallies: Map<Relay, Tally>) {
 
   if records.size > 0 { latest_of_distinct(records[..records.size - 1], tallies) }
 }
+
+// Four numbers, their spaces and a checksum.
+proof fn a_record_is_not_short(line: [u8]) {
+  require record_in(line) is not none
+
+  claim line.size >= 16 by { unfold record_in(line) }
+}
