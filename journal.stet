@@ -16,7 +16,10 @@ import ./routing { Relay }
 
 const header = "relay wear 1: row column closures unconfirmed checksum"
 const journal_mark = "journal"
-const max_record_size = 91  // with the longest numbers that an Int holds, and the newline
+
+// The two shortest records take 33 bytes, with the newline between them. This still leaves room for
+// one whose numbers have 19 digits in all, as with a billion closures at row 999 and column 999.
+const max_torn_size = 32
 
 pub type Count = Int where it >= 0
 
@@ -90,8 +93,7 @@ pub fn parse(contents: [u8]) -> List<Record> fails DamagedWearFile {
 fn fits_one_append(line: [u8]) -> Bool {
   claim result == may_be_torn(line)
 
-  line.size <= max_record_size
-    and every end in 0..line.size - 1 { parse_record(line[..end]) is none }
+  line.size <= max_torn_size and every end in 0..line.size - 1 { parse_record(line[..end]) is none }
 }
 
 fn parse_record(line: [u8]) -> Record? {
@@ -199,7 +201,7 @@ spec fn records_in(lines: [[u8]]) -> [Record] {
 }
 
 spec fn may_be_torn(line: [u8]) -> Bool {
-  line.size <= max_record_size and every end in 0..line.size - 1 { record_in(line[..end]) is none }
+  line.size <= max_torn_size and every end in 0..line.size - 1 { record_in(line[..end]) is none }
 }
 
 // A record is four numbers, and then their checksum.
