@@ -52,6 +52,10 @@ test "a torn append is dropped, and the records before it stand" {
   expect tallies_in(concat([before, torn]))[relay] == Tally { closures: 5210, unconfirmed: 1 }
 }
 
+test "a torn append is dropped even if its garbage has a newline" {
+  expect tallies_in(sample + "1 2 52k#\n~z0q%7@x!e&") == tallies_in(sample)
+}
+
 test "a record with billions of closures on a large matrix can be torn too" {
   most = Tally { closures: 9_999_999_999, unconfirmed: 999 }
   line = record_line(Record { relay: Relay { row: 999, column: 999 }, tally: most })
