@@ -56,6 +56,14 @@ test "a torn append is dropped even if its garbage has a newline" {
   expect tallies_in(sample + "1 2 52k#\n~z0q%7@x!e&") == tallies_in(sample)
 }
 
+test "whatever an append leaves, the records before it stand" (garbage: [u8?; 20]) {
+  // A none is a newline, so that there are plenty of those.
+  torn = garbage.map(byte => byte else '\n')
+  for size in 1..=torn.size {
+    expect parse(concat([sample, torn[..size]])) == parse(sample)
+  }
+}
+
 test "a record with billions of closures on a large matrix can be torn too" {
   most = Tally { closures: 9_999_999_999, unconfirmed: 999 }
   line = record_line(Record { relay: Relay { row: 999, column: 999 }, tally: most })

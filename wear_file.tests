@@ -104,6 +104,19 @@ test "a power cut at any point keeps what was confirmed" {
   expect expected <= tally.closures + tally.unconfirmed and tally.unconfirmed <= 1
 }
 
+test "a power cut that garbles an append doesn't keep the next script out" {
+  Disk.garbles_torn_writes = true
+  for seed in 0..1000 {
+    var wear = reopen()
+    wear.count_closures(1)
+    Disk.power_loss_after = 1
+    expect wear.expect_closure(relay) fails io.Error { .. }
+    _ = take wear
+    Disk.restart(seed)
+    expect reopen().tally(relay).closures == seed + 1
+  }
+}
+
 test "counts of any size survive snapshots and restarts, on a large matrix" {
   // There's a relay on each side of every power of ten, on rows and columns of up to four digits.
   var expected = Map<Relay, Tally>()
