@@ -26,4 +26,4 @@
 - A rollback's closures are counted like any others. If the connections weren't known at `begin`, it leaves everything open.
 - A commit or a rollback that fails still ends its transaction.
 - Counts belong to a relay's row and column numbers, and not to their names. Those of relays outside a script's layout are kept.
-- A missing wear file means that every count is zero. A damaged one is refused and left as it is, except that a bad last line of its journal is dropped, as a write that a crash cut short. If that line has over 32 bytes, or goes on past a whole record, it may have been two records, so it's damage.
+- A missing wear file means that every count is zero. A damaged one is refused and left as it is, except that a bad end of its journal is dropped, as a write that a crash tore. If that end has over 32 bytes, not counting a last newline, or goes on past a whole record, it may have been two records, so it's damage.

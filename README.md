@@ -100,7 +100,7 @@ These hold for a matrix and a request of any size.
 - A relay's count in memory goes up by one for each close that the device accepts, and `unconfirmed` does for each that fails. Only `record_replacement` changes them otherwise, and only for its own relay.
 - A close is saved as unconfirmed before it's sent. A save that succeeds has given the disk, and synced, bytes that read back as just the counts in memory. That's so for counts of any size.
 - Opening takes the counts from the wear file, after it has the lock. They only start from zero if the file is missing.
-- Reading the file passes over no bad line, except a last one in the journal that's taken for a torn write. That one is too short to have been two records, and doesn't go on past a whole one. Each relay gets the totals in its latest record, so going over the records again changes no count.
+- Reading the file passes over no bad line, except at the journal's end, where it's taken for a torn write. Such an end is too short to have been two records. Each relay gets the totals in its latest record, so going over the records again changes no count.
 - `wear()` has every relay, and it and `wear_of` give each its own names and counts. `near_rated_life` lists just those that have reached the percentage.
 
 The proofs stop at the port `Device`, and at the calls that read and write the wear file.

@@ -17,9 +17,9 @@ import ./routing { Relay }
 const header = "relay wear 1: row column closures unconfirmed checksum"
 const journal_mark = "journal"
 
-// The two shortest records take 33 bytes, with the newline between them. This still leaves room for
-// one whose numbers have 19 digits in all, as with a billion closures at row 999 and column 999.
-const max_torn_size = 32
+// The two shortest records take 34 bytes with their newlines. This still leaves room for one whose
+// numbers have 19 digits in all, as with a billion closures at row 999 and column 999.
+const max_torn_size = 33
 
 pub type Count = Int where it >= 0
 
@@ -68,18 +68,13 @@ pub fn parse(contents: [u8]) -> List<Record> fails DamagedWearFile {
   for index in 1..lines.size {
     invariant records == records_in(lines[1..index])
     invariant is_in_journal == any i in 1..index { lines[i] == journal_mark.bytes }
-    invariant every i in 1..index {
-      is_whole(lines[i]) or i == lines.size - 1 and may_be_torn(lines[i])
-    }
-
-    // A crash can only tear the append that it interrupts.
-    is_last_append = is_in_journal and index == lines.size - 1
+    invariant every i in 1..index { is_whole(lines[i]) or is_in_torn_end(lines, i) }
 
     if parse_record(lines[index]) is some(record) {
       records.push(record)
     } else if lines[index] == journal_mark.bytes {
       is_in_journal = true
-    } else if not (is_last_append and fits_one_append(lines[index])) {
+    } else if not (is_in_journal and fits_one_append(lines[index..])) {
       fail DamagedWearFile { line_number: index + 1 }
     }
   }
@@ -88,12 +83,19 @@ pub fn parse(contents: [u8]) -> List<Record> fails DamagedWearFile {
   records
 }
 
-// Damage to newlines runs records together, and dropping such a line would lose counts that were
-// saved. It shows as a line that's too long, or that goes on past a record and its newline's place.
-fn fits_one_append(line: [u8]) -> Bool {
-  claim result == may_be_torn(line)
+// A crash can only tear the append that it interrupts, but may leave any bytes there, even
+// newlines. An end that's longer, or has a record in it, is damage to counts that were saved.
+fn fits_one_append(lines: [[u8]]) -> Bool {
+  claim result == may_be_torn(lines)
 
-  line.size <= max_torn_size and every end in 0..line.size - 1 { parse_record(line[..end]) is none }
+  lines.sum(line => i128(line.size) + 1) <= max_torn_size and lines.all(line => has_no_record(line))
+}
+
+// A record with one bad byte in its newline's place doesn't count, since a torn append leaves that.
+fn has_no_record(line: [u8]) -> Bool {
+  claim result == is_scrap(line)
+
+  parse_record(line) is none and every end in 0..line.size - 1 { parse_record(line[..end]) is none }
 }
 
 fn parse_record(line: [u8]) -> Record? {
@@ -135,12 +137,12 @@ pub proof fn replaying_again_changes_nothing(records: [Record], from: Size, rela
   claim latest(records + records[from..], relay) == latest(records, relay)
 }
 
-// What `parse` passes over can't have been two records, even if damage has run them together.
-pub proof fn two_records_are_never_torn(line: [u8], first: [u8], second: [u8]) {
+// What `parse` passes over can't have been two records, whatever damage has done to their newlines.
+pub proof fn two_records_are_never_torn(end: [[u8]], first: [u8], second: [u8]) {
   require record_in(first) is not none, record_in(second) is not none
-  require line.size == first.size + 1 + second.size
+  require end.sum(line => line.size + 1) >= first.size + 1 + second.size + 1
 
-  claim not may_be_torn(line)
+  claim not may_be_torn(end)
 
   a_record_is_not_short(first)
   a_record_is_not_short(second)
@@ -188,9 +190,7 @@ spec fn lines_of(contents: [u8]) -> [[u8]] {
 spec fn is_readable(lines: [[u8]]) -> Bool {
   lines.first() == header.bytes
     and (any i in 1..lines.size { lines[i] == journal_mark.bytes })
-    and every i in 1..lines.size {
-      is_whole(lines[i]) or i == lines.size - 1 and may_be_torn(lines[i])
-    }
+    and every i in 1..lines.size { is_whole(lines[i]) or is_in_torn_end(lines, i) }
 }
 
 spec fn is_whole(line: [u8]) -> Bool { line == journal_mark.bytes or record_in(line) is not none }
@@ -200,8 +200,18 @@ spec fn records_in(lines: [[u8]]) -> [Record] {
   records_in(lines[..lines.size - 1]) + if record_in(line) is some(record) { [record] } else { [] }
 }
 
-spec fn may_be_torn(line: [u8]) -> Bool {
-  line.size <= max_torn_size and every end in 0..line.size - 1 { record_in(line[..end]) is none }
+spec fn is_in_torn_end(lines: [[u8]], at: Int) -> Bool {
+  0 <= at < lines.size
+    and (any i in 1..at { lines[i] == journal_mark.bytes })
+    and may_be_torn(lines[at..])
+}
+
+spec fn may_be_torn(lines: [[u8]]) -> Bool {
+  lines.sum(line => line.size + 1) <= max_torn_size and every line in lines { is_scrap(line) }
+}
+
+spec fn is_scrap(line: [u8]) -> Bool {
+  record_in(line) is none and every end in 0..line.size - 1 { record_in(line[..end]) is none }
 }
 
 // A record is four numbers, and then their checksum.
