@@ -111,6 +111,13 @@ pub proof fn ends_at_what_was_wanted(start: [Relay], current: Routing?, wanted: 
   }
 }
 
+// So a script never uses a path whose relay is still moving.
+pub proof fn waits_after_its_last_write(current: Routing?, wanted: Routing) {
+  spec steps = plan.plan(current, wanted)
+
+  claim steps.is_empty() or steps.last() == :settle
+}
+
 pub proof fn the_current_set_needs_no_steps(current: Routing, wanted: Routing) {
   require every relay: Relay { current.has(relay) == wanted.has(relay) }
 
