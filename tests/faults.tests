@@ -45,6 +45,17 @@ test "faults and crashes join no sources, and neither add nor hide a closure" {
   expect_no_harm()
 }
 
+// That simulation is too long for the gate to try each of its faults, and this one isn't.
+test "no single fault in a run's first switch or a later one does harm" {
+  var switcher = start()
+  switcher.switch_to([])
+  if each(false, true) { switcher.switch_to([link("psu", "dut")]) }
+  simulate(() => switcher.switch_to([link("siggen", "dut")]) catch _ {})
+  _ = take switcher
+  Disk.restart(0)
+  expect_no_harm()
+}
+
 test "a power cut at any write leaves at most one closure unconfirmed" {
   Disk.power_loss_after = each(0..32)
   run_script()
