@@ -4,7 +4,7 @@ Switches a relay matrix for test scripts. You ask for a set of connections, and 
 Rows are sources, and columns are what they feed. A row may feed several columns, but a column takes one row at a time.
 
 ## Using it
-Add the package with `stet add DIR lab/relays`, and put `may use files, Timer, Clock` below its entry in package.stet. Only the fake matrix uses Clock. If your program has limits, they need `may edit /dev/relay0, wear`.
+Add the package with `stet add DIR lab/relays`, and put `may use files, Timer, Clock` below its entry in package.stet. Only the fake matrix uses Clock. If your program has limits, they need `may edit /dev/relay0, /var/lib/relay0`.
 
 ```stet
 import file_changes
@@ -16,7 +16,7 @@ fn start() -> Switcher {
   // Name every row and column, in the device's order.
   rows: List<Text> = ["supply", "generator"]
   layout = Layout(rows, ["board", "scope"], settle_time: 10ms, rated_life: 1_000_000)
-  Switcher.open(layout, grants.writable("wear", new_files: :default))
+  Switcher.open(layout, grants.writable("/var/lib/relay0", new_files: :default))
 }
 
 fn test_board(edit switcher: Switcher) {
@@ -37,7 +37,7 @@ fn main() {
 }
 ```
 
-Give each matrix one wear folder, which all of its scripts use. The folder's lock is what keeps two scripts from switching at once.
+Give each matrix one wear folder, and name it by its full path in all of its scripts. The folder's lock is what keeps two scripts from switching at once. It ends with its script, so wear.lock never needs removing.
 
 | A Switcher's call | What it does |
 |-|-|
