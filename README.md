@@ -52,7 +52,9 @@ Give each matrix one wear folder, and name it by its full path in all of its scr
 
 **The device** gets the lines `ROUT:OPEN:ALL`, `ROUT:OPEN (@1!2)` and `ROUT:CLOS (@1!2)`, where 1 is the row and 2 the column. For another protocol, provide the port `Device` yourself, with a blocking write. Nothing is read back, so a script's first switch begins by opening every relay, and so does the next one after a failure.
 
-**A closure is `unconfirmed`** if its write failed, the script died just as it was sent, or the script ended before its count could be saved. The true count is then between `closures` and `closures + unconfirmed`, and `near_rated_life` goes by the higher one.
+**The settle time has to cover the link too.** It starts when a write returns, and on a serial port that's before the line has been sent. So add the time that it takes to send a line for every column, which is about 1.5 ms each at 115200 baud. With less, a close can reach the matrix while an old path still conducts.
+
+**A closure is `unconfirmed`** if its write failed, the script died just as it was to be sent, or the disk was still failing when the script ended. The true count is then between `closures` and `closures + unconfirmed`, and `near_rated_life` goes by the higher one.
 
 **The demo,** demo/main.stet, uses a transaction. This runs it with your terminal as the matrix:
 
@@ -85,14 +87,15 @@ These hold for a matrix and a request of any size.
 **Plans**
 - In every plan, each open comes before each close, with a wait to settle between them.
 - No step of a plan joins two sources on a column, even if an opened relay conducts until that wait is over, and whatever an earlier script left closed.
-- A plan ends with just the wanted relays closed, and never closes one that's closed already.
+- A plan ends with just the wanted relays closed, and never closes one that's closed already. It waits after its last write.
 - A plan to reach the current set is empty.
 
 **Switching**
 - From one call to the next, a Switcher is never wrong about which relays its commands have left closed. After a failure that may have moved one, it doesn't claim to know. So the rules about plans hold across any mix of switches, transactions and failures.
 - A switch takes its plan's steps in order, and sends nothing after a failed write or a wait that was cut short. Nothing else in the package sends a command.
 - A `switch_to` that succeeds leaves just the connections that it was asked for, going by the names' places in the layout. `connections()` lists just those.
-- A request is refused just when it has an unknown name or two rows on one column, and nothing is then sent. Any other only fails if the device, a wait or the wear file does.
+- A request is refused just when it has an unknown name or two rows on one column, and nothing is then sent. Any other only fails if the device, a wait or the wear folder does.
+- No relay is closed, nothing is saved and no switch succeeds unless the lock has passed a check during that call. The check itself is only tested.
 - Asking for the connections that are known to be there sends nothing.
 - `begin` closes nothing, and leaves the connections that were both there and wanted. `commit` leaves those that `begin` was asked for, and `roll_back` those that were known to be there before it.
 
@@ -107,13 +110,14 @@ The proofs stop at the port `Device`, and at the calls that read and write the w
 
 ## What's only tested
 - The lines that `DeviceFile` writes, and `FakeMatrix`.
-- That records are appended to the file that was saved, that the disk holds what it was given, and so that counts survive a crash. That's tested with simulated disk faults, crashes, torn writes and power cuts, and with real kills.
-- That a script which runs out of time during a close still saves that closure.
-- That the checksum notices damage. Nothing can notice a journal that has lost whole lines, and damage to just its last record looks like a torn write.
-- That scripts which share a wear folder take turns.
+- That records are appended to the file that was saved, that the disk holds what it was given, and so that counts survive a crash. That's tested with simulated disk faults, crashes, torn or garbled writes and power cuts, and with real kills.
+- That after a deadline or one disk fault, a restart has just the counts that the script had.
+- That a save leaves every count in the wear file, even if something else has moved or changed it.
+- That the checksum notices damage. A file that's been cut short in its journal isn't noticed, and gives older counts. Damage to just its last record looks like a torn write.
+- That scripts which share a wear folder take turns, and that one whose lock is removed leaves the next one's relays and counts alone. A write that's already under way at that moment can't be stopped.
 - That a Transaction can't be dropped or used twice, and a Switcher can't be copied. The compiler enforces those, and a test has it refuse such scripts.
 - Which layouts are refused, what a refusal says, and the order of the lists that are returned.
 
 That a count doesn't overflow 63 bits is checked at run time.
 
-It hasn't been run on a real matrix. All of the above assumes that the device obeys each write that succeeds within the settle time, that a Switcher keeps the same device, and that nothing else switches it or writes its wear file.
+It hasn't been run on a real matrix. All of the above assumes that the device obeys each write that succeeds within the settle time, that a Switcher keeps the same device, and that nothing else switches or resets it. That includes a script's own calls of `Device.send`.

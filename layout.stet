@@ -57,7 +57,8 @@ spec fn is_numbering(numbers: Map<Text, Int>, names: [Text]) -> Bool {
 }
 
 // `rows` and `columns` name all of the matrix's lines, in the device's order. `settle_time` is how
-// long a relay takes to finish moving, and `rated_life` is how many closures it's rated for.
+// long after a write its relay may still be moving, which includes any time that the write spends
+// in a queue. `rated_life` is how many closures a relay is rated for.
 pub fn Layout.new(rows: [Text], columns: [Text], settle_time: Duration, rated_life: Int) -> Layout
     fails LayoutError {
   claim if succeeds {
