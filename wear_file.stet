@@ -138,6 +138,7 @@ fn WearFile.save(edit self, relay: Relay, tally: Tally) fails io.Error {
   claim before grants.Writable.save(_) { WearFile.check_lock returned _ }
   claim before io.File.add(_) { WearFile.check_lock returned _ }
 
+  // A record only goes into the file that a restart would read.
   claim before io.File.add(_) { WearFile.is_untouched returned true }
 
   spec earlier = @tallies

@@ -93,5 +93,5 @@ proof fn latest_of_distinct(records: [Record], tallies: Map<Relay, Tally>) {
 proof fn a_record_is_not_short(line: [u8]) {
   require record_in(line) is not none
 
-  claim line.size >= 16 by { unfold record_in(line) }
+  claim line.size >= 16
 }
