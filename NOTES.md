@@ -1,12 +1,7 @@
 # Notes
 
 ## Open questions
-- **What does the device speak?** The spec names no protocol. The package writes SCPI lines, such as `ROUT:CLOS (@1!2)`, and reads nothing back. A write that succeeds is taken to have moved the relay.
-- **Is every row a source?** It's treated as one, so a column takes one row at a time. Meters and devices under test go on columns, and a row may feed several of them.
-- **Did a closure happen if the script died, or the write failed, just as it was sent?** Without reading the device, nobody can tell. Such a closure is kept apart from the count, as *unconfirmed*.
 - **Is the matrix on a serial line, or any link that queues writes?** The settle time starts when a write returns, so scripts have to add the link's delay to it, as README.md says. If they don't, rule 1 can break: with eight opens at 115200 baud and a settle time of 10 ms, a close would arrive 1.5 ms after the open on its column. The package could wait for a reply such as `*OPC?`'s, if the device has one, or be told a time for each command.
-- **Can the matrix be reset or switched by hand while a script runs?** The Switcher wouldn't know, and asking for the same connections again would send nothing. Today the script has to open a new Switcher. The other way is to read the relays back.
-- **Does a wear file that's been cut short or deleted between runs have to be noticed?** Today it gives lower counts without a word, and can lose the whole journal, which is 500 closures or more. A missing file or folder, as with a mistyped path, gives zeros. Noticing the first needs a new file format, and the second a step that sets up each matrix.
 
 ## Rules that must always hold
 1. Two sources are never on one column at once, even for a moment.

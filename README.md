@@ -50,11 +50,13 @@ Give each matrix one wear folder, and name it by its full path in all of its scr
 | `near_rated_life(percent = 90)` | Lists the relays that have used that much of their life, most worn first. |
 | `record_replacement(connection)` | Sets a relay's counts to zero, when a new one has been put in. |
 
-**The device** gets the lines `ROUT:OPEN:ALL`, `ROUT:OPEN (@1!2)` and `ROUT:CLOS (@1!2)`, where 1 is the row and 2 the column. For another protocol, provide the port `Device` yourself, with a blocking write. Nothing is read back, so a script's first switch begins by opening every relay, and so does the next one after a failure.
+**The device** gets the lines `ROUT:OPEN:ALL`, `ROUT:OPEN (@1!2)` and `ROUT:CLOS (@1!2)`, where 1 is the row and 2 the column. For another protocol, provide the port `Device` yourself, with a blocking write. Nothing is read back, so a script's first switch begins by opening every relay, and so does the next one after a failure. A matrix that's reset or switched by hand isn't noticed, so open a new Switcher after that.
 
 **The settle time has to cover the link too.** It starts when a write returns, and on a serial port that's before the line has been sent. So add the time that it takes to send a line for every column, which is about 1.5 ms each at 115200 baud. With less, a close can reach the matrix while an old path still conducts.
 
 **A closure is `unconfirmed`** if its write failed, the script died just as it was to be sent, or the disk was still failing when the script ended. The true count is then between `closures` and `closures + unconfirmed`, and `near_rated_life` goes by the higher one.
+
+**A wear file that's cut short or deleted between runs isn't noticed.** It gives lower counts, or zeros, and so does a mistyped folder.
 
 **The demo,** demo/main.stet, uses a transaction. This runs it with your terminal as the matrix:
 
@@ -113,7 +115,7 @@ The proofs stop at the port `Device`, and at the calls that read and write the w
 - That records are appended to the file that was saved, that the disk holds what it was given, and so that counts survive a crash. That's tested with simulated disk faults, crashes, torn or garbled writes and power cuts, and with real kills.
 - That after a deadline or one disk fault, a restart has just the counts that the script had.
 - That a save leaves every count in the wear file, even if something else has moved or changed it.
-- That the checksum notices damage. A file that's been cut short in its journal isn't noticed, and gives older counts. Damage to just its last record looks like a torn write.
+- That the checksum notices damage. Damage to just the file's last record looks like a torn write.
 - That scripts which share a wear folder take turns, and that one whose lock is removed leaves the next one's relays and counts alone. A write that's already under way at that moment can't be stopped.
 - That a Transaction can't be dropped or used twice, and a Switcher can't be copied. The compiler enforces those, and a test has it refuse such scripts.
 - Which layouts are refused, what a refusal says, and the order of the lists that are returned.
