@@ -39,3 +39,28 @@ test "it can be unplugged" {
   expect Device.send(:open_all) fails DeviceError { .. }
   expect Device.closed.keys() == [first]
 }
+
+test "on a slow link, each command waits for those before it" {
+  Device.link_time = 20ms
+  began = Clock.monotonic()
+  Device.send(:open_all)
+  Device.send(:close(first))
+  expect Clock.monotonic() == began
+
+  _ = tasks.sleep(100ms)
+  Device.send(:open(first))
+  Device.close_link_time = 1ms
+  Device.send(:close(rival))
+  expect Device.arrivals.map(arrival => arrival.command) == Device.commands
+  expect Device.arrivals.map(arrival => arrival.time - began) == [20ms, 40ms, 120ms, 121ms]
+}
+
+test "it judges a break by when the commands arrive, and not by when they're written" {
+  wait = each(10ms, 29ms, 30ms)
+  Device.send(:close(first))
+  (Device.link_time, Device.close_link_time) = (20ms, 0s)
+  Device.send(each(:open(first), :open_all))
+  _ = tasks.sleep(wait)
+  Device.send(:close(rival))
+  expect Device.has_joined_sources == (wait < 30ms)
+}
