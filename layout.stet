@@ -14,6 +14,7 @@ pub type LayoutError =
   | repeated_column(Text)
   | settle_time_not_positive
   | rated_life_not_positive
+  | command_time_negative
 
 LayoutError is Shown {
   fn text(self) -> Text {
@@ -22,6 +23,7 @@ LayoutError is Shown {
       :repeated_column(name) => "two columns are named {name}"
       :settle_time_not_positive => "the settle time has to be more than zero"
       :rated_life_not_positive => "the rated life has to be at least one closure"
+      :command_time_negative => "the command time can't be less than zero"
     }
   }
 }
@@ -44,11 +46,12 @@ pub type Layout {
   pub readonly columns: List<Text>,
   pub readonly settle_time: Duration,
   pub readonly rated_life: Int,
+  pub readonly command_time: Duration,
   row_numbers: Map<Text, Int>,
   column_numbers: Map<Text, Int>,
 }
   claim is_numbering(@row_numbers, @rows), is_numbering(@column_numbers, @columns)
-  claim @settle_time > 0s
+  claim @settle_time > 0s, @command_time >= 0s
 
 // Each name has its place in the list, counting from 1, and nothing else has a number.
 spec fn is_numbering(numbers: Map<Text, Int>, names: [Text]) -> Bool {
@@ -57,23 +60,31 @@ spec fn is_numbering(numbers: Map<Text, Int>, names: [Text]) -> Bool {
 }
 
 // `rows` and `columns` name all of the matrix's lines, in the device's order. `settle_time` is how
-// long after a write its relay may still be moving, which includes any time that the write spends
-// in a queue. `rated_life` is how many closures a relay is rated for.
-pub fn Layout.new(rows: [Text], columns: [Text], settle_time: Duration, rated_life: Int) -> Layout
-    fails LayoutError {
+// long a relay may still be moving after its command has reached the matrix. `rated_life` is how
+// many closures a relay is rated for. `command_time` is the longest that one command takes to reach
+// the matrix, once those before it have.
+pub fn Layout.new(
+  rows: [Text],
+  columns: [Text],
+  settle_time: Duration,
+  rated_life: Int,
+  command_time: Duration = 0s,
+) -> Layout fails LayoutError {
   claim if succeeds {
     result.rows == rows
       and result.columns == columns
       and result.settle_time == settle_time
       and result.rated_life == rated_life
+      and result.command_time == command_time
   }
 
   if settle_time <= 0s { fail LayoutError.settle_time_not_positive }
   if rated_life <= 0 { fail LayoutError.rated_life_not_positive }
+  if command_time < 0s { fail LayoutError.command_time_negative }
 
   row_numbers = number_names(rows, name => :repeated_row(name))
   column_numbers = number_names(columns, name => :repeated_column(name))
-  Layout { rows, columns, settle_time, rated_life, row_numbers, column_numbers }
+  Layout { rows, columns, settle_time, rated_life, command_time, row_numbers, column_numbers }
 }
 
 fn number_names(names: [Text], repeated: fn(Str) -> LayoutError) -> Map<Text, Int> {

@@ -9,6 +9,13 @@ test "a layout that makes no sense is refused" {
   expect Layout(["a"], ["x", "x"], 1ms, 1) fails :repeated_column("x")
   expect Layout(["a"], ["x"], each(0s, -1ms), 1) fails :settle_time_not_positive
   expect Layout(["a"], ["x"], 1ms, each(0, -1)) fails :rated_life_not_positive
+  expect Layout(["a"], ["x"], 1ms, 1, command_time: each(-1us, -1ms)) fails :command_time_negative
+}
+
+test "the command time is zero unless it's given" {
+  expect bench().command_time == 0s
+  time = each(0s, 20ms)
+  expect Layout(["a"], ["x"], 1ms, 1, command_time: time).command_time == time
 }
 
 test "a row and a column may share a name" {
