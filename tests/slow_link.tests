@@ -1,0 +1,133 @@
+// A matrix behind a link that queues commands, as a serial line does.
+
+import grants
+import relays {
+  Command, Connection, Device, DeviceError, FakeMatrix, Interrupted, Layout, Switcher,
+}
+import sim
+import system { FakeDisk }
+import tasks
+import ./bench { at, link }
+
+const settle_time = 30ms
+const link_time = 20ms
+
+with Device = FakeMatrix(release_time: settle_time, link_time: link_time)
+with Fs, Disk, FileInfo, FileControl = FakeDisk.new()
+
+fn start(column_count: Size = 4, command_time: Duration = link_time) -> Switcher {
+  sim.set_max_delay(0ms)  // The disk takes no time, so these tests only measure the waits.
+  rows = List.filled_by(4, index => "r{index + 1}")
+  columns = List.filled_by(column_count, index => "c{index + 1}")
+  Switcher.open(Layout(rows, columns, settle_time, 1000, command_time), grants.writable("wear"))
+}
+
+fn r1_on_first(count: Size) -> List<Connection> {
+  List.filled_by(count, index => link("r1", "c{index + 1}"))
+}
+
+fn time_to_switch(edit switcher: Switcher, wanted: [Connection]) -> Duration {
+  began = Clock.monotonic()
+  switcher.switch_to(wanted)
+  Clock.monotonic() - began
+}
+
+fn last_arrival_of(command: Command) -> MonotonicTime {
+  Device.arrivals.last_where(arrival => arrival.command == command)?.time
+    else panic("the command was sent")
+}
+
+test "a close arrives a settle time after the opens that were queued before it" {
+  var switcher = start()
+  switcher.switch_to(r1_on_first(4))
+  time = time_to_switch(edit switcher, [link("r2", "c4")])
+
+  expect not Device.has_joined_sources
+  expect Device.commands == [
+    :open_all,
+    :close(at(1, 1)),
+    :close(at(1, 2)),
+    :close(at(1, 3)),
+    :close(at(1, 4)),
+    :open(at(1, 1)),
+    :open(at(1, 2)),
+    :open(at(1, 3)),
+    :open(at(1, 4)),
+    :close(at(2, 4)),
+  ]
+
+  closed_at = last_arrival_of(:close(at(2, 4)))
+  expect closed_at - last_arrival_of(:open(at(1, 4))) >= 30ms
+  expect Clock.monotonic() - closed_at >= 30ms
+  expect 160ms <= time <= 180ms
+}
+
+test "with no command time, a switch only waits to settle, and the fake shows the harm" {
+  var switcher = start(command_time: 0s)
+  switcher.switch_to(r1_on_first(4))
+  expect time_to_switch(edit switcher, [link("r2", "c4")]) == 60ms
+  expect Device.has_joined_sources
+}
+
+test "moving one relay of a wide matrix only waits for its own commands" {
+  var switcher = start(256), wanted = r1_on_first(256)
+  switcher.switch_to(wanted)
+  wanted[199] = link("r2", "c200")
+  expect 100ms <= time_to_switch(edit switcher, wanted) <= 120ms
+
+  commands = Device.commands
+  expect time_to_switch(edit switcher, wanted) == 0s
+  expect Device.commands == commands and not Device.has_joined_sources
+}
+
+test "each half of a transaction returns once its last command has settled" {
+  var switcher = start()
+  switcher.switch_to(r1_on_first(4))
+  transaction = switcher.begin([link("r2", "c1")])
+  begun_at = Clock.monotonic()
+  switcher.roll_back(take transaction)
+
+  expect begun_at - last_arrival_of(:open(at(1, 4))) >= 30ms
+  expect Clock.monotonic() - last_arrival_of(:close(at(1, 4))) >= 30ms
+  expect switcher.wear()[..4].all(wear => wear.closures == 2)
+}
+
+// The script dies just after it has written this command.
+type KilledAfter { command: Command }
+
+KilledAfter is Device {
+  fn send(self, command: Command) fails DeviceError {
+    Device.send(command)
+    if command == @command { fail DeviceError { reason: "the script was killed" } }
+  }
+}
+
+fn run_until_killed(last: Command) {
+  var switcher = start(16)
+  with Device = KilledAfter { command: last } {
+    expect switcher.switch_to(r1_on_first(16)) fails DeviceError { .. }
+  }
+}
+
+test "a script allows for what killed ones left on the link" {
+  run_until_killed(:close(at(1, 3)))
+  for _ in 0..each(0, 5) { run_until_killed(:open_all) }
+
+  Device.close_link_time = 1ms
+  var switcher = start(16)
+  switcher.switch_to([link("r2", "c1")])
+  expect last_arrival_of(:close(at(2, 1))) - last_arrival_of(:open_all) >= 30ms
+  expect not Device.has_joined_sources
+}
+
+test "a deadline during a wait for the link leaves no closure unconfirmed" {
+  // The third close is written after a settle time and four command times.
+  var switcher = start(16)
+  expect tasks.limit_waits(115ms, () => switcher.switch_to(r1_on_first(16))) fails Interrupted {}
+  expect Clock.monotonic() - (last_arrival_of(:close(at(1, 3))) - link_time) == 5ms
+
+  _ = take switcher
+  wear = start(16).wear()
+  expect wear.all(one => one.unconfirmed == 0)
+  expect wear.map(one => one.closures) == [1, 1, 1] + List.filled(61, 0)
+}
