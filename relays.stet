@@ -112,6 +112,9 @@ fn Switcher.move_to(edit self, take wanted: Routing) {
   claim if succeeds { Switcher.carry_out returned _ }
   claim identical(@current, if succeeds { some(old wanted) } else { none })
 
+  // After a failure or a restart, whatever was left on the link has time to arrive first.
+  claim before Device.send(_) { old @current is not none or has_waited(old @layout.command_time) }
+
   proof history.a_plan_can_follow(@taken, @current, wanted)
   proof history.a_plan_settles(@taken, @current, wanted)
   steps = plan.plan(@current, wanted)
@@ -137,6 +140,13 @@ fn Switcher.carry_out(edit self, steps: [Step]) {
   }
 
   claim if succeeds { steps_taken() == steps.size and all_went_well() }
+
+  // Each command has had time to arrive before another is written, or the switch succeeds. So
+  // however a switch ends, it leaves at most one command on the link.
+  spec command_time = old @layout.command_time
+
+  claim before Device.send(_) { link_is_clear(command_time) }
+  claim if succeeds { link_is_clear(command_time) }
 
   // It gives up if the device, a wait or the wear folder lets it down, and for no other reason.
   claim succeeds or not all_went_well() or WearFile.save failed _ or WearFile.check_lock failed _
@@ -189,6 +199,12 @@ spec fn Switcher.has_just(self, connections: [Connection]) -> Bool {
 spec fn has_lock() -> Bool { last WearFile.check_lock returned _ }
 
 spec fn steps_taken() -> Int { Device.send.calls.size + Timer.sleep.calls.size }
+
+spec fn has_waited(time: Duration) -> Bool { time == 0s or Timer.sleep(time) returned :woke }
+
+spec fn link_is_clear(command_time: Duration) -> Bool {
+  after Device.send(_) returned _ { has_waited(command_time) }
+}
 
 spec fn all_went_well() -> Bool {
   Device.send never failed and every Timer.sleep(_) returned ending { ending == :woke }

@@ -1,0 +1,128 @@
+// Runs generated scripts over links of any speed up to the command time, and checks what reaches
+// the matrix and when.
+
+import grants
+import relays { Command, Connection, Device, DeviceError, FakeMatrix, Layout, Switcher }
+import sim
+import system { FakeDisk }
+import tasks
+import ./bench { link, settle_time }
+
+with Device = FakeMatrix(release_time: settle_time)
+with Fs, Disk, FileInfo, FileControl = FakeDisk.new()
+
+type Row = psu | siggen
+type Paths = [Row?; 5]  // Each column's source.
+type Call = switch_to | begin_and_commit | begin_and_roll_back
+type Few = Int where 0 <= it <= 5
+type Trouble = deadline(u8) | write_is_lost(Few) | killed_after_write(Few)
+type Action = ask(Call, Paths, Trouble?) | restart
+type Script = List<Action> where it.size <= 10
+type Requests = List<(Paths, u8?)> where it.size <= 6  // Each may have a deadline.
+type Milliseconds = Int where 0 <= it <= 40
+
+const columns: List<Text> = ["a", "b", "c", "d", "e"]
+
+fn start(command_time: Duration) -> Switcher {
+  layout = Layout(["psu", "siggen"], columns, settle_time, 1000, command_time)
+  Switcher.open(layout, grants.writable("wear"))
+}
+
+// Each command takes the whole command time, no time, or something between.
+shared type UnevenLink { command_time: Duration, writes_before_kill: Int? = none }
+
+UnevenLink is Device {
+  fn send(edit self, command: Command) fails DeviceError {
+    Device.link_time = sim.one_of([@command_time, 0s, @command_time * Sim.below(100) / 100])
+    Device.send(command)
+    if @writes_before_kill == 0 { fail DeviceError { reason: "the script was killed" } }
+    @writes_before_kill = @writes_before_kill.map(left => left - 1)
+  }
+}
+
+fn ask(edit switcher: Switcher, call: Call, wanted: [Connection]) {
+  match call {
+    :switch_to => switcher.switch_to(wanted)
+    :begin_and_commit => switcher.commit(switcher.begin(wanted))
+    :begin_and_roll_back => switcher.roll_back(switcher.begin(wanted))
+  }
+}
+
+fn connections_of(paths: Paths) -> List<Connection> {
+  var wanted = List<Connection>()
+  for index, source in paths {
+    if source is some(row) { wanted.push(link(row.name, columns[index])) }
+  }
+
+  wanted
+}
+
+test "whatever stopped the last switch, each open settles before a later close arrives" (
+  script: Script,
+  milliseconds: Milliseconds,
+) {
+  sim.set_max_delay(0ms)
+  command_time = 1ms * milliseconds
+  var switcher = start(command_time)
+  for action in script {
+    :ask(call, paths, trouble) = action else {
+      _ = take switcher
+      switcher = start(command_time)
+      continue
+    }
+
+    Device.writes_before_failure = if trouble is some(:write_is_lost(n)) { n } else { none }
+    writes_before_kill: Int? = if trouble is some(:killed_after_write(n)) { n } else { none }
+    time_limit = if trouble is some(:deadline(ms)) { 1ms * ms } else { forever }
+    with Device = UnevenLink { command_time, writes_before_kill } {
+      tasks.limit_waits(time_limit, () => ask(edit switcher, call, connections_of(paths))) catch _ {
+        expect trouble is not none
+        continue
+      }
+    }
+
+    expect Device.arrivals.all(arrival => Clock.monotonic() - arrival.time >= settle_time)
+  }
+
+  expect not Device.has_joined_sources
+  for index, earlier in Device.arrivals {
+    for later in Device.arrivals[index..] {
+      if earlier.command is not :close(_) and later.command is :close(_) {
+        expect later.time - earlier.time >= settle_time
+      }
+    }
+  }
+}
+
+test "waiting for the link changes no command and no count, and takes no longer than it has to" (
+  requests: Requests,
+  milliseconds: Milliseconds,
+) {
+  sim.set_max_delay(0ms)
+  command_time = 1ms * milliseconds
+  Device.link_time = command_time
+  var switcher = start(command_time)
+  for (paths, deadline) in requests {
+    wanted = connections_of(paths)
+    steps = switcher.plan(wanted)
+    planned = steps.filter_map(step => if step is :send(command) { some(command) } else { none })
+    Device.commands = []
+    began = Clock.monotonic()
+    tasks.limit_waits(deadline.map(ms => 1ms * ms) else forever, () => {
+      switcher.switch_to(wanted)
+    }) catch _ {
+      expect deadline is not none and Device.commands == planned[..Device.commands.size]
+      continue
+    }
+
+    link_waits = if planned.is_empty() { 0 } else { planned.size + 1 }
+    expect Device.commands == planned
+    expect Clock.monotonic() - began
+      <= settle_time * steps.count(step => step is :settle) + command_time * link_waits
+  }
+
+  _ = take switcher
+  for wear in start(command_time).wear() {
+    expect wear.closures == Device.closures(wear.relay) and wear.unconfirmed == 0
+  }
+}
