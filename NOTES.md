@@ -1,19 +1,20 @@
 # Notes
 
 ## Open questions
-- **Is the matrix on a serial line, or any link that queues writes?** The settle time starts when a write returns, so scripts have to add the link's delay to it, as README.md says. If they don't, rule 1 can break: with eight opens at 115200 baud and a settle time of 10 ms, a close would arrive 1.5 ms after the open on its column. The package could wait for a reply such as `*OPC?`'s, if the device has one, or be told a time for each command.
+None.
 
 ## Rules that must always hold
-1. Two sources are never on one column at once, even for a moment.
-2. A relay that's being replaced opens, and has time to settle, before any relay on its row or column closes.
-3. A switch that succeeds leaves exactly the connections that were asked for.
-4. Asking for the connections that are already there writes nothing.
-5. A relay's wear count goes up by one for each closure that happens, and for nothing else.
+1. Two sources are never on one column at once, even for a moment. With a true command time, that's so at the matrix itself, however many commands a switch has.
+2. A relay that's being replaced opens, and has time to settle, before any relay on its row or column closes. Each open reaches the matrix at least the settle time before any later close does, even after a failed switch or a killed script.
+3. A switch that succeeds leaves exactly the connections that were asked for, and returns only once its last command has arrived and settled.
+4. Asking for the connections that are already there writes nothing, and doesn't wait.
+5. A relay's wear count goes up by one for each closure that happens, and for nothing else. Waiting for the link never adds or loses a closure, or leaves one unconfirmed.
 6. A restart never counts a closure twice, and never loses one that was counted.
 
 ## Other rules
-- A name may be used once among the rows and once among the columns. The settle time and the rated life have to be more than zero.
+- A name may be used once among the rows and once among the columns. The settle time and the rated life have to be more than zero, and the command time can't be negative.
 - A request with an unknown name, or with two rows on one column, is refused whole and changes nothing. A connection that's listed twice counts once.
+- A switch that's canceled or out of time stops at its next wait, and fails with `Interrupted`. With a command time there's a wait after each command and before `ROUT:OPEN:ALL`, so it may leave old paths closed. To open everything after a deadline, switch inside `as_cleanup`.
 - Opening a Switcher doesn't touch the device, and nor does dropping one. Relays stay as the script left them.
 - While one script has the wear folder, another's `Switcher.open` fails at once with `InUse`, even if it only wants the counts.
 - If wear.lock is removed or replaced while a script has it, or the whole folder is, that script's switches and saves fail from then on with an `io.Error` that names wear.lock. It closes no relay. It still opens them, unless there's a new lock file, since they may then be another script's. A new Switcher takes the lock again.

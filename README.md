@@ -15,7 +15,8 @@ import lab/relays { Connection, Device, DeviceFile, Layout, Switcher }
 fn start() -> Switcher {
   // Name every row and column, in the device's order.
   rows: List<Text> = ["supply", "generator"]
-  layout = Layout(rows, ["board", "scope"], settle_time: 10ms, rated_life: 1_000_000)
+  columns: List<Text> = ["board", "scope"]
+  layout = Layout(rows, columns, settle_time: 10ms, rated_life: 1_000_000, command_time: 2ms)
   Switcher.open(layout, grants.writable("/var/lib/relay0", new_files: :default))
 }
 
@@ -52,7 +53,11 @@ Give each matrix one wear folder, and name it by its full path in all of its scr
 
 **The device** gets the lines `ROUT:OPEN:ALL`, `ROUT:OPEN (@1!2)` and `ROUT:CLOS (@1!2)`, where 1 is the row and 2 the column. For another protocol, provide the port `Device` yourself, with a blocking write. Nothing is read back, so a script's first switch begins by opening every relay, and so does the next one after a failure. A matrix that's reset or switched by hand isn't noticed, so open a new Switcher after that.
 
-**The settle time has to cover the link too.** It starts when a write returns, and on a serial port that's before the line has been sent. So add the time that it takes to send a line for every column, which is about 1.5 ms each at 115200 baud. With less, a close can reach the matrix while an old path still conducts.
+**Give a command time if the link queues writes,** as a serial line does. It's the longest that one command takes to reach the matrix, once those before it have. It's zero if you leave it out, and if it's too short, a close can reach the matrix while an old path still conducts. Give it in all of a matrix's scripts, since each relies on the one before to have left at most one command on the link.
+
+To work it out, multiply the bytes in your longest line by the bits for each byte, and divide by the baud rate. A byte takes 10 bits at 8N1, and one more for a parity bit or a second stop bit. `ROUT:CLOS (@2!2)` is 17 bytes with its newline, or 18 if the port adds a carriage return, so at 115200 baud that's 18 × 10 / 115200 = 1.6 ms. At 9600 baud it's 19 ms. Add any delay from a USB adapter or flow control, and round up.
+
+A switch waits one command time after each command, and one more before `ROUT:OPEN:ALL`. So moving one relay takes two command times and two settle times, on a matrix of any size.
 
 **A closure is `unconfirmed`** if its write failed, the script died just as it was to be sent, or the disk was still failing when the script ended. The true count is then between `closures` and `closures + unconfirmed`, and `near_rated_life` goes by the higher one.
 
@@ -64,13 +69,13 @@ Give each matrix one wear folder, and name it by its full path in all of its scr
     tmp/demo "$(tty)" tmp/wear
 
 ## Testing your script
-`FakeMatrix` records the commands in order, and notices if two sources are ever joined. It's in relays.fakes, which also has ways to make it fail. This tests the script above:
+`FakeMatrix` records the commands in order, and notices if two sources are ever joined. It's in relays.fakes, which also has ways to make it fail. Give it a `link_time` to put it behind a link that takes that long for each command, and `arrivals` says when each one gets there. The worst case is a quick close after a slow open, so with `close_link_time: 0s`, even one moved relay shows a command time that's too short. This tests the script above:
 
 ```stet
 import lab/relays { Device, FakeMatrix, Relay }
 import system { FakeDisk }
 
-with Device = FakeMatrix(release_time: 10ms)
+with Device = FakeMatrix(release_time: 10ms, link_time: 2ms, close_link_time: 0s)
 with Fs, Disk, FileInfo, FileControl = FakeDisk.new()
 
 test "the supply is off the board before the generator is on it" {
@@ -95,6 +100,8 @@ These hold for a matrix and a request of any size.
 **Switching**
 - From one call to the next, a Switcher is never wrong about which relays its commands have left closed. After a failure that may have moved one, it doesn't claim to know. So the rules about plans hold across any mix of switches, transactions and failures.
 - A switch takes its plan's steps in order, and sends nothing after a failed write or a wait that was cut short. Nothing else in the package sends a command.
+- After each write, a switch waits a whole command time before it writes again, starts to settle or succeeds. After a failure or a restart, it waits one before its first write too. A wait to settle lasts the settle time.
+- It waits for nothing else, and with a command time of zero, it only waits to settle.
 - A `switch_to` that succeeds leaves just the connections that it was asked for, going by the names' places in the layout. `connections()` lists just those.
 - A request is refused just when it has an unknown name or two rows on one column, and nothing is then sent. Any other only fails if the device, a wait or the wear folder does.
 - No relay is closed, nothing is saved and no switch succeeds unless the lock has passed a check during that call. The check itself is only tested.
@@ -112,6 +119,7 @@ The proofs stop at the port `Device`, and at the calls that read and write the w
 
 ## What's only tested
 - The lines that `DeviceFile` writes, and `FakeMatrix`.
+- That those waits make each open arrive a settle time before any later close, and how long a whole call takes. That's tested on simulated links of uneven speed, with deadlines, failed writes and kills.
 - That records are appended to the file that was saved, that the disk holds what it was given, and so that counts survive a crash. That's tested with simulated disk faults, crashes, torn or garbled writes and power cuts, and with real kills.
 - That after a deadline or one disk fault, a restart has just the counts that the script had.
 - That a save leaves every count in the wear file, even if something else has moved or changed it.
@@ -122,4 +130,4 @@ The proofs stop at the port `Device`, and at the calls that read and write the w
 
 That a count doesn't overflow 63 bits is checked at run time.
 
-It hasn't been run on a real matrix. All of the above assumes that the device obeys each write that succeeds within the settle time, that a Switcher keeps the same device, and that nothing else switches or resets it. That includes a script's own calls of `Device.send`.
+It hasn't been run on a real matrix. All of the above assumes that the link keeps commands in order and takes at most the command time for each, that the device obeys each within the settle time of its arrival, that a Switcher keeps the same device, and that nothing else switches or resets it. That includes a script's own calls of `Device.send`.

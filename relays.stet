@@ -24,7 +24,7 @@ pub type Step = plan.Step
 pub type DamagedWearFile = journal.DamagedWearFile
 pub type InUse = wear_file.InUse
 
-// The task was canceled, or ran out of time, while relays were settling.
+// The task was canceled, or ran out of time, while it waited for the link or the relays.
 pub data Interrupted {}
 
 Interrupted is Shown {
@@ -113,7 +113,9 @@ fn Switcher.move_to(edit self, take wanted: Routing) {
   claim identical(@current, if succeeds { some(old wanted) } else { none })
 
   // After a failure or a restart, whatever was left on the link has time to arrive first.
-  claim before Device.send(_) { old @current is not none or has_waited(old @layout.command_time) }
+  claim before Device.send(_) {
+    old @current is not none or has_waited(old @layout.command_time)
+  }
 
   proof history.a_plan_can_follow(@taken, @current, wanted)
   proof history.a_plan_settles(@taken, @current, wanted)
@@ -135,18 +137,24 @@ fn Switcher.carry_out(edit self, steps: [Step]) {
     steps.get(steps_taken()) == :send(command) and all_went_well()
   }
 
-  claim before Timer.sleep(time) {
-    steps.get(steps_taken()) == :settle and time == old @layout.settle_time
-  }
-
+  claim before Switcher.settle(_) { steps.get(steps_taken()) == :settle }
   claim if succeeds { steps_taken() == steps.size and all_went_well() }
 
-  // Each command has had time to arrive before another is written, or the switch succeeds. So
-  // however a switch ends, it leaves at most one command on the link.
+  // Each command has had time to arrive before another is written, a wait to settle starts or the
+  // switch succeeds. So however a switch ends, it leaves at most one command on the link.
   spec command_time = old @layout.command_time
 
   claim before Device.send(_) { link_is_clear(command_time) }
+  claim before Switcher.settle(_) { link_is_clear(command_time) }
   claim if succeeds { link_is_clear(command_time) }
+
+  // A plan from an unknown state starts with `open_all`, and allows for that command.
+  claim before Device.send(_) {
+    steps.first() != :send(:open_all) or has_waited(command_time)
+  }
+
+  // It waits for nothing else.
+  claim never uses Timer except [Switcher.send, Switcher.settle]
 
   // It gives up if the device, a wait or the wear folder lets it down, and for no other reason.
   claim succeeds or not all_went_well() or WearFile.save failed _ or WearFile.check_lock failed _
@@ -161,23 +169,60 @@ fn Switcher.carry_out(edit self, steps: [Step]) {
 
   earlier = replace(edit @taken, proof_only([]))
 
-  // Relays still open whatever is wrong with the folder, unless they may be another script's now.
-  @wear_file.check_lock() catch e {
-    if e.reason is :changed { fail e }
-  }
-
+  @check_for_another_script()
   for step in steps {
     invariant counts_each_close(old @wear_file, @wear_file)
 
     match step {
-      :send(:close(relay)) => @close(relay)
-      :send(command) => Device.send(command)
-      :settle => if Timer.sleep(@layout.settle_time) is not :woke { fail Interrupted {} }
+      :send(command) => @send(command)
+      :settle => @settle()
     }
   }
 
   @wear_file.check_lock()
   @taken = proof_only(earlier + steps)
+}
+
+// Writes a command, and waits until it has arrived. One wait for a whole batch wouldn't do, since a
+// script that's killed would leave the next one a queue of unknown length.
+fn Switcher.send(edit self, command: Command) {
+  claim if succeeds { WearFile.save never failed }
+  claim before Timer.sleep(time) { time == old @layout.command_time and time > 0s }
+  claim Timer.sleep.calls.size <= if command is :open_all { 2 } else { 1 }
+
+  // A killed script or a failed switch may have left a command on the link. This wait has to come
+  // before the write, or the commands of several such scripts would pile up.
+  if command is :open_all { @wait_for_link() }
+
+  if command is :close(relay) { @close(relay) } else { Device.send(command) }
+  @wait_for_link()
+}
+
+fn Switcher.wait_for_link(self) {
+  // Even a wait of zero fails once the task is canceled, which would hold back its opens.
+  if @layout.command_time == 0s { return }
+
+  wait(@layout.command_time)
+
+  // Another script may have taken over during the wait.
+  @check_for_another_script()
+}
+
+fn Switcher.settle(self) {
+  claim Timer.sleep.calls.map(call => call.args.time) == [@layout.settle_time]
+
+  wait(@layout.settle_time)
+}
+
+fn wait(time: Duration) {
+  if Timer.sleep(time) is not :woke { fail Interrupted {} }
+}
+
+// Relays still open whatever is wrong with the folder, unless they may be another script's now.
+fn Switcher.check_for_another_script(self) {
+  @wear_file.check_lock() catch e {
+    if e.reason is :changed { fail e }
+  }
 }
 
 // The device and the disk can't change in one step. So the closure is saved as unconfirmed first,
@@ -198,7 +243,7 @@ spec fn Switcher.has_just(self, connections: [Connection]) -> Bool {
 
 spec fn has_lock() -> Bool { last WearFile.check_lock returned _ }
 
-spec fn steps_taken() -> Int { Device.send.calls.size + Timer.sleep.calls.size }
+spec fn steps_taken() -> Int { Device.send.calls.size + Switcher.settle.calls.size }
 
 spec fn has_waited(time: Duration) -> Bool { time == 0s or Timer.sleep(time) returned :woke }
 

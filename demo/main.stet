@@ -10,7 +10,8 @@ fn main() -> u8 {
   [device_name, wear_folder] = Env.args() else return io.report(2, "usage: demo DEVICE WEAR_FOLDER")
 
   // The rated life is tiny, so that a few runs reach it.
-  layout = Layout(["supply", "generator"], ["board", "scope"], settle_time: 10ms, rated_life: 5)
+  rows: List<Text> = ["supply", "generator"]
+  layout = Layout(rows, ["board", "scope"], settle_time: 10ms, rated_life: 5, command_time: 2ms)
   var switcher = Switcher.open(layout, grants.writable("{wear_folder}", new_files: :default))
 
   // If the matrix is unplugged, `create` would make a plain file in its place.

@@ -1,6 +1,7 @@
 // A matrix behind a link that queues commands, as a serial line does.
 
 import grants
+import io
 import relays {
   Command, Connection, Device, DeviceError, FakeMatrix, Interrupted, Layout, Switcher,
 }
@@ -130,4 +131,38 @@ test "a deadline during a wait for the link leaves no closure unconfirmed" {
   wear = start(16).wear()
   expect wear.all(one => one.unconfirmed == 0)
   expect wear.map(one => one.closures) == [1, 1, 1] + List.filled(61, 0)
+}
+
+test "a script that loses its lock while it waits for the link leaves the next one's paths alone" {
+  var first = start(16)
+  if each(false, true) { first.switch_to(r1_on_first(16)) }
+
+  _ = tasks.all(
+    () => {
+      expect first.switch_to([]) fails io.Error { reason: :changed, .. }
+    },
+    () => {
+      _ = tasks.sleep(10ms)
+      io.remove("wear/wear.lock")
+      sent = Device.commands.size
+      var second = start(16)
+      second.switch_to([link("r1", "c16")])
+      expect Device.commands[sent..] == [:open_all, :close(at(1, 16))]
+    },
+  )
+
+  expect Device.closed.keys() == [at(1, 16)]
+}
+
+test "a script that's out of time opens every path with no command time, or in a cleanup" {
+  command_time = each(0s, link_time)
+  var switcher = start(command_time: command_time)
+  switcher.switch_to(r1_on_first(4))
+  tasks.limit_waits(0s, () => {
+    expect switcher.switch_to([]) fails Interrupted {}
+    expect Device.closed.size == if command_time == 0s { 0 } else { 3 }
+    as_cleanup(() => switcher.switch_to([]))
+  })
+
+  expect Device.closed.is_empty()
 }
