@@ -1,3 +1,4 @@
+import file_details
 import grants
 import io
 import relays { Connection, Device, DeviceError, FakeMatrix, Layout, Switcher, Wear }
@@ -117,4 +118,32 @@ test "a call that ran out of time has changed no count after a restart" {
 
   _ = take switcher
   expect Device.closed.keys() == [at(1, 1)] and start().wear() == before
+}
+
+test "a wear file that's a symbolic link is refused, broken or not, and left as it is" {
+  var switcher = start()
+  cycle(edit switcher, link("psu", "dut"), 10)
+  _ = take switcher
+  io.rename("wear/wear.txt", "wear/real.txt")
+  file_details.make_symlink("real.txt", "wear/wear.txt")
+  if each(true, false) { io.rename("wear/real.txt", "wear/moved.txt") }
+
+  expect start() fails io.Error { path: "wear.txt", reason: :link, .. }
+  expect file_details.link_target("wear/wear.txt") == "real.txt".bytes
+}
+
+test "the wear folder may be a symbolic link, but not a broken one" {
+  var first = start()
+  cycle(edit first, link("psu", "dut"), 2)
+  _ = take first
+  io.rename("wear", "moved")
+  file_details.make_symlink("real", "wear")
+  expect start() fails io.Error { .. }
+
+  io.rename("moved", "real")
+  var second = start()
+  expect second.wear_of(link("psu", "dut")).closures == 2
+  second.switch_to([link("psu", "dut")])
+  _ = take second
+  expect start().wear_of(link("psu", "dut")).closures == 3
 }
