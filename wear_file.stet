@@ -43,12 +43,18 @@ type OpenJournal { file: io.File, left_as: io.Stat, records_left: Int }
 pub fn open(take folder: grants.Writable) -> WearFile fails InUse | DamagedWearFile | io.Error {
   claim before grants.Readable.read(_, name) { name == file_name and Disk.lock returned :done }
 
-  // The counts are the file's. They only start from zero if it's missing.
+  // What's read is the file that a save would replace, and not one that a link leads to.
+  claim before grants.Readable.read(_, _) {
+    any grants.Readable.stat(_, name) returned found {
+      name == file_name and found is some(stat) and stat.kind != :link
+    }
+  }
+
+  // The counts are the file's. They only start from zero if nothing has its name.
   claim if succeeds {
     (any grants.Readable.read(_) returned contents {
       result.tallies == journal.replay(journal.parse(contents))
-    })
-      or result.tallies.is_empty() and any grants.Readable.read(_) failed e { e.reason == :missing }
+    }) or result.tallies.is_empty() and grants.Readable.stat(_, file_name) returned none
   }
 
   folder.make_folders(".")
