@@ -1,7 +1,7 @@
 # Notes
 
 ## Open questions
-None.
+- **Does "a link of any kind" include a hard link?** It's taken to mean any symbolic link. A hard link can't break, so its counts are read and saved as usual, but its other name keeps the old counts. Stet only shows a file's number of links to a package that's trusted with all of a script's rights, so refusing one would need that of every script.
 
 ## Rules that must always hold
 1. Two sources are never on one column at once, even for a moment. With a true command time, that's so at the matrix itself, however many commands a switch has.
@@ -25,4 +25,5 @@ None.
 - A rollback's closures are counted like any others. If the connections weren't known at `begin`, it leaves everything open.
 - A commit or a rollback that fails still ends its transaction.
 - Counts belong to a relay's row and column numbers, and not to their names. Those of relays outside a script's layout are kept.
+- If wear.txt is a symbolic link, broken or not, `Switcher.open` fails with an `io.Error` that names it, and leaves it as it is. If it becomes one during a run, saves fail. The folder may be a link, unless that's broken.
 - A missing wear file means that every count is zero. A damaged one is refused and left as it is, except that a bad end of its journal is dropped, as a write that a crash tore. If that end has over 32 bytes, not counting a last newline, or goes on past a whole record, it may have been two records, so it's damage.

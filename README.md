@@ -38,7 +38,7 @@ fn main() {
 }
 ```
 
-Give each matrix one wear folder, and name it by its full path in all of its scripts. The folder's lock is what keeps two scripts from switching at once. It ends with its script, so wear.lock never needs removing.
+Give each matrix one wear folder, and name it by its full path in all of its scripts. The folder's lock is what keeps two scripts from switching at once. It ends with its script, so wear.lock never needs removing. The folder may be a symbolic link, but opening fails if wear.txt is one.
 
 | A Switcher's call | What it does |
 |-|-|
@@ -111,7 +111,7 @@ These hold for a matrix and a request of any size.
 **Wear**
 - A relay's count in memory goes up by one for each close that the device accepts, and `unconfirmed` does for each that fails. Only `record_replacement` changes them otherwise, and only for its own relay.
 - A close is saved as unconfirmed before it's sent. A save that succeeds has given the disk, and synced, bytes that read back as just the counts in memory. That's so for counts of any size.
-- Opening takes the counts from the wear file, after it has the lock. They only start from zero if the file is missing.
+- Opening takes the counts from the wear file, after it has the lock. They only start from zero if nothing has that name, and it doesn't succeed if the name is a symbolic link.
 - Reading the file passes over no bad line, except at the journal's end, where it's taken for a torn write. Such an end is too short to have been two records. Each relay gets the totals in its latest record, so going over the records again changes no count.
 - `wear()` has every relay, and it and `wear_of` give each its own names and counts. `near_rated_life` lists just those that have reached the percentage.
 
@@ -126,6 +126,7 @@ The proofs stop at the port `Device`, and at the calls that read and write the w
 - That the checksum notices damage. Damage to just the file's last record looks like a torn write.
 - That scripts which share a wear folder take turns, and that one whose lock is removed leaves the next one's relays and counts alone. A write that's already under way at that moment can't be stopped.
 - That a Transaction can't be dropped or used twice, and a Switcher can't be copied. The compiler enforces those, and a test has it refuse such scripts.
+- That a wear folder may be a link, and that a refused link is left as it is.
 - Which layouts are refused, what a refusal says, and the order of the lists that are returned.
 
 That a count doesn't overflow 63 bits is checked at run time.

@@ -65,8 +65,11 @@ pub fn open(take folder: grants.Writable) -> WearFile fails InUse | DamagedWearF
     :failed(reason) => fail lock.error(reason)
   }
 
-  records = journal.parse(folder.readable.read(file_name)) catch io.Error { reason: :missing, .. } {
-    []
+  // A read would follow a link, and take a broken one for a missing file.
+  records = match folder.readable.stat(file_name) {
+    none => []
+    some(stat) if stat.kind is :link => fail io.error(file_name, :link)
+    some(_) => journal.parse(folder.readable.read(file_name))
   }
 
   WearFile { folder, lock, tallies: journal.replay(records) }

@@ -66,6 +66,17 @@ with tempfile.TemporaryDirectory() as folder:
     assert refused.returncode == 1 and "another script is using" in refused.stderr, refused
     assert take_commands() == []
 
+    # A link in place of the wear file is refused, whether or not its file is there.
+    wear_file = f"{folder}/wear/wear.txt"
+    os.rename(wear_file, f"{folder}/wear/real.txt")
+    for target in ["real.txt", "moved.txt"]:
+        os.symlink(target, wear_file)
+        refused = subprocess.run(command(), capture_output=True, text=True)
+        assert refused.returncode == 1 and "wear.txt" in refused.stderr, refused
+        assert take_commands() == [] and os.readlink(wear_file) == target
+        os.remove(wear_file)
+    os.rename(f"{folder}/wear/real.txt", wear_file)
+
     for kill in range(KILLS):
         with subprocess.Popen(command(), stdout=subprocess.DEVNULL) as process:
             assert select.select([matrix], [], [], 30)[0]

@@ -132,6 +132,13 @@ test "a wear file that's a symbolic link is refused, broken or not, and left as 
   expect file_details.link_target("wear/wear.txt") == "real.txt".bytes
 }
 
+test "a link is refused wherever it leads" {
+  _ = start()
+  Fs.write_file("outside.txt", "")
+  file_details.make_symlink(each("../outside.txt", "/gone", ".", "wear.txt"), "wear/wear.txt")
+  expect start() fails io.Error { path: "wear.txt", reason: :link, .. }
+}
+
 test "the wear folder may be a symbolic link, but not a broken one" {
   var first = start()
   cycle(edit first, link("psu", "dut"), 2)
