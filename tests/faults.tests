@@ -1,7 +1,7 @@
 // The rules that have to hold whatever fails.
 
 import relays { Command, Connection, Device, DeviceError, FakeMatrix, InUse, Interrupted, Switcher }
-import sim
+import sim { FaultKind }
 import system { FakeDisk }
 import tasks
 import ./bench { link, settle_time, start }
@@ -34,10 +34,12 @@ fn expect_no_harm() {
   }
 }
 
-test "faults and crashes join no sources, and neither add nor hide a closure" {
+// The gate can't try every kind of fault on this script in one test, so two tests share them. Keep
+// `Sim.below` out of it, since a test that draws a number gets far fewer faults.
+fn expect_faults_to_do_no_harm(only: [FaultKind] = FaultKind.all, except: [FaultKind] = []) {
   run_script()
-  simulate(() => sim.with_crashes(() => run_script()))
-  if each(false, true) { Disk.restart(Sim.below(9)) }
+  simulate(only: only, except: except, () => sim.with_crashes(() => run_script()))
+  if each(false, true) { Disk.restart(each(0..9)) }
   expect_no_harm()
 
   run_script()
@@ -45,7 +47,14 @@ test "faults and crashes join no sources, and neither add nor hide a closure" {
   expect_no_harm()
 }
 
-// That simulation is too long for the gate to try each of its faults, and this one isn't.
+test "crashes join no sources, and neither add nor hide a closure" {
+  expect_faults_to_do_no_harm(only: [:crash])
+}
+
+test "other faults join no sources, and neither add nor hide a closure" {
+  expect_faults_to_do_no_harm(except: [:crash])
+}
+
 test "no single fault in a run's first switch or a later one does harm" {
   var switcher = start()
   switcher.switch_to([])
