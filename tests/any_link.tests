@@ -6,7 +6,7 @@ import relays { Command, Connection, Device, DeviceError, FakeMatrix, Layout, Sw
 import sim
 import system { FakeDisk }
 import tasks
-import ./bench { link, settle_time }
+import ./bench { expect_opens_to_settle, link, settle_time }
 
 with Device = FakeMatrix(release_time: settle_time)
 with Fs, Disk, FileInfo, FileControl = FakeDisk.new()
@@ -85,13 +85,7 @@ test "whatever stopped the last switch, each open settles before a later close a
   }
 
   expect not Device.has_joined_sources
-  for index, earlier in Device.arrivals {
-    for later in Device.arrivals[index..] {
-      if earlier.command is not :close(_) and later.command is :close(_) {
-        expect later.time - earlier.time >= settle_time
-      }
-    }
-  }
+  expect_opens_to_settle(Device.arrivals)
 }
 
 test "waiting for the link changes no command and no count, and takes no longer than it has to" (

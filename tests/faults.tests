@@ -4,7 +4,7 @@ import relays { Command, Connection, Device, DeviceError, FakeMatrix, InUse, Int
 import sim { FaultKind }
 import system { FakeDisk }
 import tasks
-import ./bench { link, settle_time, start }
+import ./bench { expect_opens_to_settle, link, settle_time, start }
 
 with Device = FakeMatrix(release_time: settle_time)
 with Fs, Disk, FileInfo, FileControl = FakeDisk.new()
@@ -18,8 +18,8 @@ fn sets() -> List<List<Connection>> {
 }
 
 // It carries on after a failure, as a stubborn script would.
-fn run_script() {
-  var switcher = start() catch _ { return }
+fn run_script(command_time: Duration = 0s) {
+  var switcher = start(command_time) catch _ { return }
   for wanted in sets() {
     switcher.switch_to(wanted) catch _ { continue }
     expect Device.closed == Set.of(wanted.map(path => switcher.layout.relay(path)))
@@ -53,6 +53,15 @@ test "crashes join no sources, and neither add nor hide a closure" {
 
 test "other faults join no sources, and neither add nor hide a closure" {
   expect_faults_to_do_no_harm(except: [:crash])
+}
+
+// This has every kind of fault, so `stet test --for` can also combine a crash with the others.
+test "faults and crashes do no harm on a slow link" {
+  command_time = 100ms
+  (Device.link_time, Device.close_link_time) = (command_time, 0s)
+  simulate(() => sim.with_crashes(() => run_script(command_time)))
+  expect_opens_to_settle(Device.arrivals)
+  expect_no_harm()
 }
 
 test "no single fault in a run's first switch or a later one does harm" {
