@@ -73,12 +73,14 @@ A switch waits one command time after each command, and one more before `ROUT:OP
 
 ```stet
 import lab/relays { Device, FakeMatrix, Relay }
+import sim
 import system { FakeDisk }
 
 with Device = FakeMatrix(release_time: 10ms, link_time: 2ms, close_link_time: 0s)
 with Fs, Disk, FileInfo, FileControl = FakeDisk.new()
 
 test "the supply is off the board before the generator is on it" {
+  sim.set_max_delay(0ms)  // Otherwise the fake disk's delays could hide a wait that's too short.
   var switcher = start()
   test_board(edit switcher)
 
@@ -127,6 +129,7 @@ The proofs stop at the port `Device`, and at the calls that read and write the w
 - That scripts which share a wear folder take turns, and that one whose lock is removed leaves the next one's relays and counts alone. A write that's already under way at that moment can't be stopped.
 - That a Transaction can't be dropped or used twice, and a Switcher can't be copied. The compiler enforces those, and a test has it refuse such scripts.
 - That a wear folder may be a link, and that a refused link is left as it is.
+- That the examples here work in a program that gives the package only the grants above.
 - Which layouts are refused, what a refusal says, and the order of the lists that are returned.
 
 That a count doesn't overflow 63 bits is checked at run time.

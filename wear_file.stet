@@ -68,7 +68,7 @@ pub fn open(take folder: grants.Writable) -> WearFile fails InUse | DamagedWearF
   // A read would follow a link, and take a broken one for a missing file.
   records = match folder.readable.stat(file_name) {
     none => []
-    some(stat) if stat.kind is :link => fail io.error(file_name, :link)
+    some(stat) if stat.kind is :link => fail io.Error { path: file_name, reason: :link }
     some(_) => journal.parse(folder.readable.read(file_name))
   }
 
