@@ -41,6 +41,7 @@ pub type WearFile {
 type OpenJournal { file: io.File, left_as: io.Stat, records_left: Int }
 
 pub fn open(take folder: grants.Writable) -> WearFile fails InUse | DamagedWearFile | io.Error {
+  claim before grants.Readable.stat(_, _) { Disk.lock returned :done }
   claim before grants.Readable.read(_, name) { name == file_name and Disk.lock returned :done }
 
   // What's read is the file that a save would replace, and not one that a link leads to.
