@@ -11,8 +11,17 @@ pub port Device {
 pub data DeviceError { reason: Text }
 
 DeviceError is Shown {
-  fn text(self) -> Text { "can't write to the matrix: {@reason}" }
+  fn text(self) -> Text {
+    if @reason.starts_with(no_answer_prefix) { return @reason }
+
+    "can't write to the matrix: {@reason}"
+  }
 }
+
+// Scripts build DeviceErrors and take them apart, so a new field for this would break them.
+const no_answer_prefix = "no answer from the matrix: "
+
+fn no_answer(reason: Str) -> DeviceError { DeviceError { reason: "{no_answer_prefix}{reason}" } }
 
 // Sends each command as a line of SCPI. A package can't open a device, so the script does that.
 pub type DeviceFile { file: io.File }
@@ -20,9 +29,11 @@ pub type DeviceFile { file: io.File }
 pub fn DeviceFile.new(take file: io.File) -> DeviceFile { DeviceFile { file } }
 
 pub DeviceFile is Device {
-  fn send(self, command: Command) fails DeviceError uses files {
-    @file.add(scpi_line(command)) catch e { fail DeviceError { reason: "{e}" } }
-  }
+  fn send(self, command: Command) fails DeviceError uses files { @write(scpi_line(command)) }
+}
+
+fn DeviceFile.write(self, line: Str) {
+  @file.add(line) catch e { fail DeviceError { reason: "{e}" } }
 }
 
 // `open_all` is the first command after a failure or a restart. It starts with a newline, or the

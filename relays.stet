@@ -3,10 +3,11 @@
 
 pub module
 
-part device, transaction, wear
+part device, readback, transaction, wear
 
 import grants
 import io
+import tasks
 import ./history { can_follow, has_settled_at }
 import ./journal
 import ./layout
