@@ -1,12 +1,13 @@
 // The other tests trust the fake to notice harm, so these show that it does.
 
-import relays { Device, DeviceError, FakeMatrix, Relay }
+import relays { Device, DeviceError, FakeMatrix, Readback, Relay }
+import sim
 import tasks
 
 const first = Relay { row: 1, column: 1 }
 const rival = Relay { row: 2, column: 1 }
 
-with Device = FakeMatrix(release_time: 10ms)
+with Device, Readback = FakeMatrix(release_time: 10ms)
 
 test "it notices a make before a break" {
   Device.send(:close(first))
@@ -63,4 +64,47 @@ test "it judges a break by when the commands arrive, and not by when they're wri
   _ = tasks.sleep(wait)
   Device.send(:close(rival))
   expect Device.has_joined_sources == (wait < 30ms)
+}
+
+test "it answers once the question has arrived, and records it among the commands" {
+  sim.set_max_delay(0ms)
+  (Device.link_time, Device.answer_delay) = (20ms, 5ms)
+  began = Clock.monotonic()
+  Device.send(:close(first))
+  expect Readback.ask() == :closed([first]) and Clock.monotonic() - began == 45ms
+  expect Device.lines == [:command(:close(first)), :question]
+  expect Device.commands == [:close(first)]
+}
+
+test "an answer can be late, or never come" {
+  if each(false, true) { Device.is_silent = true } else { Device.answer_delay = 101ms }
+  began = Clock.monotonic()
+  expect tasks.limit_waits(100ms, () => Readback.ask()) == :timed_out
+  expect Clock.monotonic() - began == 100ms and Device.lines == [:question]
+}
+
+test "a welded relay stays closed, and a close beside it joins two sources" {
+  Device.welded = Set.of([first])
+  Device.send(:close(first))
+  Device.send(each(:open(first), :open_all))
+  _ = tasks.sleep(1s)
+  expect Readback.ask() == :closed([first])
+
+  Device.send(:close(rival))
+  expect Device.has_joined_sources
+}
+
+test "a dead relay stays open, and has no closures" {
+  Device.dead = Set.of([first])
+  Device.send(:close(first))
+  expect Readback.ask() == :closed([]) and Device.closures(first) == 0
+}
+
+test "after a reset, a relay is reported open while it still conducts" {
+  Device.send(:close(first))
+  Device.reset()
+  expect Readback.ask() == :closed([])
+
+  Device.send(:close(rival))
+  expect Device.has_joined_sources
 }
