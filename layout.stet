@@ -87,6 +87,25 @@ pub fn Layout.new(
   Layout { rows, columns, settle_time, rated_life, command_time, row_numbers, column_numbers }
 }
 
+// A layout for a matrix that's asked which relays are closed. It's a type of its own so that it
+// can't be given to a plain Switcher, which would ask nothing.
+pub type ReadbackLayout { pub readonly layout: Layout, pub readonly answer_time: Duration }
+  claim @answer_time > 0s
+
+pub data AnswerTimeNotPositive {}
+
+AnswerTimeNotPositive is Shown {
+  fn text(self) -> Text { "the answer time has to be more than zero" }
+}
+
+// `answer_time` is the longest from writing a question to having its whole answer.
+pub fn Layout.with_answer_time(self, answer_time: Duration) -> ReadbackLayout
+    fails AnswerTimeNotPositive {
+  if answer_time <= 0s { fail AnswerTimeNotPositive {} }
+
+  ReadbackLayout { layout: self, answer_time }
+}
+
 fn number_names(names: [Text], repeated: fn(Str) -> LayoutError) -> Map<Text, Int> {
   claim if succeeds { is_numbering(result, names) }
 
@@ -141,6 +160,22 @@ pub fn route(layout: Layout, connections: [Connection]) -> Routing fails Refusal
       fail Refusal.two_sources(layout.connection(Relay { ..relay, row }), connection)
     }
 
+    routing.put(relay)
+  }
+
+  routing
+}
+
+// Returns what's connected when these relays are closed. It's none if they have two rows on a
+// column, or one is outside the layout.
+pub fn routing_of(layout: Layout, closed: [Relay]) -> Routing? {
+  var routing = Routing()
+  for relay in closed {
+    if not (1 <= relay.row <= layout.rows.size and 1 <= relay.column <= layout.columns.size) {
+      return none
+    }
+
+    if routing.source_of(relay.column) is some(row) and row != relay.row { return none }
     routing.put(relay)
   }
 

@@ -18,6 +18,11 @@ test "the command time is zero unless it's given" {
   expect Layout(["a"], ["x"], 1ms, 1, command_time: time).command_time == time
 }
 
+test "an answer time has to be more than zero" {
+  expect bench().with_answer_time(1us).answer_time == 1us
+  expect bench().with_answer_time(each(0s, -1ms)) fails AnswerTimeNotPositive {}
+}
+
 test "a row and a column may share a name" {
   layout = Layout(["a", "b"], ["b"], 1ms, 1)
   expect layout.relay(link("b", "b")) == Relay { row: 2, column: 1 }

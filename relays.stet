@@ -3,7 +3,7 @@
 
 pub module
 
-part device, readback, transaction, wear
+part device, readback, readback_switcher, transaction, wear
 
 import grants
 import io
@@ -18,6 +18,8 @@ import ./wear_file { WearFile }
 pub type Connection = layout.Connection
 pub type Layout = layout.Layout
 pub type LayoutError = layout.LayoutError
+pub type ReadbackLayout = layout.ReadbackLayout
+pub type AnswerTimeNotPositive = layout.AnswerTimeNotPositive
 pub type Refusal = layout.Refusal
 pub type Relay = routing.Relay
 pub type Command = plan.Command

@@ -1,0 +1,118 @@
+// A Switcher that asks the matrix which relays are closed, before and after it moves them.
+//
+// It's a type of its own because a script has to provide every port that its calls could reach, and
+// grant every kind of wait. If Switcher could ask, no script that doesn't would compile.
+
+part of relays
+
+// Drives one matrix. Use it with the same providers of `Device` and `Readback` while it lives.
+pub unique type ReadbackSwitcher {
+  switcher: Switcher,  // What it takes to be connected is replaced by each answer.
+  pub readonly answer_time: Duration,
+
+  // This is false after a restart or a failure, when a relay may be moving or an answer on its way.
+  is_at_rest: Bool = false,
+}
+
+// Reads the counts and takes the lock, as `Switcher.open` does. It doesn't touch the device.
+pub fn ReadbackSwitcher.open(
+  take layout: ReadbackLayout,
+  take wear_folder: grants.Writable,
+) -> ReadbackSwitcher fails InUse | DamagedWearFile | io.Error uses files {
+  switcher = Switcher.open(layout.layout, wear_folder)
+  ReadbackSwitcher { switcher, answer_time: layout.answer_time }
+}
+
+pub fn ReadbackSwitcher.layout(self) -> read Layout { @switcher.layout }
+
+// Asks the matrix, and lists every closed relay by column. It moves nothing.
+pub fn ReadbackSwitcher.take_reading(edit self) -> List<Relay>
+    fails DeviceError | Interrupted | io.Error uses Readback, Timer, files, tasks {
+  in_order(@look())
+}
+
+// Goes by the latest reading or switch, and asks nothing. It returns none before the first, after a
+// failure, and if the matrix had two rows on a column or a relay outside the layout.
+pub fn ReadbackSwitcher.connections(self) -> List<Connection>? { @switcher.connections() }
+
+// Returns the writes that `switch_to` would make if nothing has moved since the latest answer.
+pub fn ReadbackSwitcher.plan(self, wanted: [Connection]) -> List<Step> fails Refusal {
+  @switcher.plan(wanted)
+}
+
+pub fn ReadbackSwitcher.wear(self) -> List<Wear> { @switcher.wear() }
+
+pub fn ReadbackSwitcher.wear_of(self, connection: Connection) -> Wear fails Refusal {
+  @switcher.wear_of(connection)
+}
+
+pub fn ReadbackSwitcher.near_rated_life(self, percent: Percent = 90) -> List<Wear> {
+  @switcher.near_rated_life(percent)
+}
+
+pub fn ReadbackSwitcher.record_replacement(edit self, connection: Connection)
+    fails Refusal | io.Error uses files {
+  @switcher.record_replacement(connection)
+}
+
+// Asks a call's first question.
+fn ReadbackSwitcher.look(edit self) -> List<Relay> {
+  @switcher.current = none
+  if not replace(edit @is_at_rest, false) { @come_to_rest() }
+
+  closed = @ask()
+  @switcher.go_by(layout.routing_of(@switcher.layout, closed))
+  @is_at_rest = true
+  closed
+}
+
+// Waits out what a killed script or a failed call may have left: a command on the link, or a
+// question whose answer is still to come.
+fn ReadbackSwitcher.come_to_rest(self) {
+  @switcher.check_for_another_script()
+  Readback.end_line()
+  wait(max(@switcher.layout.command_time + @switcher.layout.settle_time, @answer_time))
+}
+
+fn ReadbackSwitcher.ask(self) -> List<Relay> {
+  // Another script may have taken over during any wait, and the answers would then be its own.
+  @switcher.check_for_another_script()
+  match tasks.limit_waits(@answer_time + listen_time, () => Readback.discard_input()) {
+    :done => {}
+    :failed(error) => fail error
+    :timed_out | :canceled | :malformed => give_up("it kept on talking")
+  }
+
+  closed = match ask_within(@answer_time) {
+    :closed(relays) => relays
+    :failed(error) => fail error
+    :timed_out | :canceled | :malformed => give_up("none came within {@answer_time}")
+  }
+
+  @switcher.check_for_another_script()
+  closed
+}
+
+fn ask_within(time: Duration) -> Readback.ask {
+  // The limit is just past the time, so that an answer may take all of it.
+  tasks.limit_waits(time + 1us, () => {
+    answer = Readback.ask()
+
+    // A provider that blocks can't be stopped, but its answer is still late.
+    if tasks.is_canceled() { :timed_out } else { answer }
+  })
+}
+
+// A wait was cut short, either by the script's own deadline or by the answer time.
+fn give_up(reason: Str) -> never {
+  if tasks.is_canceled() { fail Interrupted {} }
+
+  fail no_answer(reason)
+}
+
+// Takes the matrix's word for what's connected.
+fn Switcher.go_by(edit self, take found: Routing?) { @current = found }
+
+fn in_order(relays: [Relay]) -> List<Relay> {
+  Set.of(relays).keys().sorted_by(relay => (relay.column, relay.row))
+}
