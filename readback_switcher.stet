@@ -5,6 +5,18 @@
 
 part of relays
 
+// The matrix's answer, once its relays had settled, wasn't what its commands should have left.
+pub data WrongRelays { wrongly_closed: List<Relay>, wrongly_open: List<Relay> }
+
+WrongRelays is Shown {
+  fn text(self) -> Text {
+    closed =
+      @wrongly_closed.map(relay => "row {relay.row}, column {relay.column} is wrongly closed")
+    open = @wrongly_open.map(relay => "row {relay.row}, column {relay.column} is wrongly open")
+    (closed + open).join("; ")
+  }
+}
+
 // Drives one matrix. Use it with the same providers of `Device` and `Readback` while it lives.
 pub unique type ReadbackSwitcher {
   switcher: Switcher,  // What it takes to be connected is replaced by each answer.
@@ -40,6 +52,17 @@ pub fn ReadbackSwitcher.plan(self, wanted: [Connection]) -> List<Step> fails Ref
   @switcher.plan(wanted)
 }
 
+// Makes these connections and no others, and returns once the matrix has said that they're there. A
+// Refusal asks nothing. After any other failure, the connections are unknown.
+pub fn ReadbackSwitcher.switch_to(edit self, wanted: [Connection])
+    fails Refusal | WrongRelays | DeviceError | Interrupted | io.Error
+    uses Device, Readback, Timer, files, tasks {
+  target = layout.route(@switcher.layout, wanted)
+  _ = @look()
+  @break_paths(target)
+  @move_and_check(target)
+}
+
 pub fn ReadbackSwitcher.wear(self) -> List<Wear> { @switcher.wear() }
 
 pub fn ReadbackSwitcher.wear_of(self, connection: Connection) -> Wear fails Refusal {
@@ -64,6 +87,38 @@ fn ReadbackSwitcher.look(edit self) -> List<Relay> {
   @switcher.go_by(layout.routing_of(@switcher.layout, closed))
   @is_at_rest = true
   closed
+}
+
+// Opens the relays that aren't wanted, or all of them if the connections aren't known.
+fn ReadbackSwitcher.break_paths(edit self, wanted: Routing) {
+  @move_and_check((@switcher.current else Routing()).shared_with(wanted))
+}
+
+// Moves the relays from where the last answer had them. If any had to move, it asks again.
+fn ReadbackSwitcher.move_and_check(edit self, target: Routing) {
+  is_there = plan.plan(@switcher.current, target).is_empty()
+  @is_at_rest = false
+  @switcher.move_to(target, has_just_answered: true)
+  if not is_there {
+    @check(target) catch e {
+      @switcher.current = none
+      fail e
+    }
+  }
+
+  @is_at_rest = true
+}
+
+fn ReadbackSwitcher.check(edit self, expected: Routing) {
+  closed = Set.of(@ask())
+  wrongly_closed = closed.keys().filter(relay => not expected.has(relay))
+  wrongly_open = expected.relays().filter(relay => not closed.has(relay))
+  if wrongly_closed.is_empty() and wrongly_open.is_empty() { return }
+
+  fail WrongRelays {
+    wrongly_closed: in_order(wrongly_closed),
+    wrongly_open: in_order(wrongly_open),
+  }
 }
 
 // Waits out what a killed script or a failed call may have left: a command on the link, or a

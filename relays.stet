@@ -105,11 +105,13 @@ pub fn Switcher.switch_to(edit self, wanted: [Connection])
   }
 
   claim if (old self).has_just(wanted) { Device.send never called }
+  claim before Switcher.move_to(_, _, has_just_answered) { not has_just_answered }
 
   @move_to(layout.route(@layout, wanted))
 }
 
-fn Switcher.move_to(edit self, take wanted: Routing) {
+// If the matrix has just answered a question, nothing can be left on the link.
+fn Switcher.move_to(edit self, take wanted: Routing, has_just_answered: Bool = false) {
   proved require layout.has_relays_of(@layout, wanted)
   claim before Switcher.carry_out(_, given) { given == plan.plan(old @current, old wanted) }
   claim if succeeds { Switcher.carry_out returned _ }
@@ -117,18 +119,18 @@ fn Switcher.move_to(edit self, take wanted: Routing) {
 
   // After a failure or a restart, whatever was left on the link has time to arrive first.
   claim before Device.send(_) {
-    old @current is not none or has_waited(old @layout.command_time)
+    has_just_answered or old @current is not none or has_waited(old @layout.command_time)
   }
 
   proof history.a_plan_can_follow(@taken, @current, wanted)
   proof history.a_plan_settles(@taken, @current, wanted)
   steps = plan.plan(@current, wanted)
   @current = none
-  @carry_out(steps)
+  @carry_out(steps, has_just_answered)
   @current = wanted
 }
 
-fn Switcher.carry_out(edit self, steps: [Step]) {
+fn Switcher.carry_out(edit self, steps: [Step], has_just_answered: Bool) {
   // Any caller has to show that its steps join no sources, and has to forget what's connected.
   proved require can_follow(@taken, steps), @current is none
 
@@ -153,7 +155,7 @@ fn Switcher.carry_out(edit self, steps: [Step]) {
 
   // A plan from an unknown state starts with `open_all`, and allows for that command.
   claim before Device.send(_) {
-    steps.first() != :send(:open_all) or has_waited(command_time)
+    has_just_answered or steps.first() != :send(:open_all) or has_waited(command_time)
   }
 
   // It waits for nothing else.
@@ -177,7 +179,7 @@ fn Switcher.carry_out(edit self, steps: [Step]) {
     invariant counts_each_close(old @wear_file, @wear_file)
 
     match step {
-      :send(command) => @send(command)
+      :send(command) => @send(command, has_just_answered)
       :settle => @settle()
     }
   }
@@ -188,14 +190,14 @@ fn Switcher.carry_out(edit self, steps: [Step]) {
 
 // Writes a command, and waits until it has arrived. One wait for a whole batch wouldn't do, since a
 // script that's killed would leave the next one a queue of unknown length.
-fn Switcher.send(edit self, command: Command) {
+fn Switcher.send(edit self, command: Command, has_just_answered: Bool) {
   claim if succeeds { WearFile.save never failed }
   claim before Timer.sleep(time) { time == old @layout.command_time and time > 0s }
   claim Timer.sleep.calls.size <= if command is :open_all { 2 } else { 1 }
 
   // A killed script or a failed switch may have left a command on the link. This wait has to come
   // before the write, or the commands of several such scripts would pile up.
-  if command is :open_all { @wait_for_link() }
+  if command is :open_all and not has_just_answered { @wait_for_link() }
 
   if command is :close(relay) { @close(relay) } else { Device.send(command) }
   @wait_for_link()

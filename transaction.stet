@@ -22,6 +22,7 @@ pub fn Switcher.begin(edit self, wanted: [Connection]) -> Transaction
 
   claim before Device.send(command) { command is not :close(_) }
   claim if (old self).has_just(wanted) { Device.send never called }
+  claim before Switcher.move_to(_, _, has_just_answered) { not has_just_answered }
 
   // The transaction remembers both ways out.
   claim if succeeds {

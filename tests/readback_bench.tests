@@ -31,3 +31,9 @@ pub const open_all = Line.command(:open_all)
 pub fn open(row: Int, column: Int) -> Line { :command(:open(Relay { row, column })) }
 
 pub fn close(row: Int, column: Int) -> Line { :command(:close(Relay { row, column })) }
+
+// Lists each relay that has a count, with its closures and then its unconfirmed ones.
+pub fn counts(switcher: ReadbackSwitcher) -> List<(Connection, Int, Int)> {
+  worn = switcher.wear().filter(wear => wear.closures > 0 or wear.unconfirmed > 0)
+  worn.map(wear => (wear.connection, wear.closures, wear.unconfirmed))
+}

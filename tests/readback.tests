@@ -1,0 +1,132 @@
+// Switching with an answer time.
+
+import io
+import relays { Device, DeviceError, Readback, WrongRelays }
+import system { FakeDisk }
+import ./bench { at }
+import ./readback_bench {
+  close, counts, link_time, matrix, open, open_all, path, question, settle_time, start,
+}
+
+with Device, Readback = matrix()
+with Fs, Disk, FileInfo, FileControl = FakeDisk.new()
+
+test "wanted relays that an earlier script left closed stay closed" {
+  Device.closed = Set.of([at(1, 1), at(2, 2)])
+  var switcher = start()
+  switcher.switch_to([path(1, 1), path(2, 2)])
+  expect Device.lines == [question]
+
+  switcher.switch_to([path(1, 1), path(3, 2)])
+  expect Device.lines[1..] == [question, open(2, 2), question, close(3, 2), question]
+  expect counts(switcher) == [(path(3, 2), 1, 0)] and not Device.has_joined_sources
+  expect switcher.connections() == [path(1, 1), path(3, 2)]
+}
+
+test "nothing closes once a relay is found welded, but a request that includes it succeeds" {
+  (Device.closed, Device.welded) = (Set.of([at(1, 1)]), Set.of([at(1, 1)]))
+  var switcher = start()
+  expect switcher.switch_to([path(2, 1), path(3, 3)]) fails WrongRelays {
+    wrongly_closed: [at(1, 1)],
+    wrongly_open: [],
+  }
+
+  expect Device.lines == [question, open(1, 1), question]
+  expect counts(switcher).is_empty() and switcher.connections() is none
+
+  switcher.switch_to([path(1, 1), path(3, 3)])
+  expect Device.lines[3..] == [question, close(3, 3), question] and not Device.has_joined_sources
+}
+
+test "a switch goes by the matrix after it's been reset and switched by hand" {
+  var switcher = start()
+  switcher.switch_to([path(1, 1)])
+  Device.reset()
+  Device.closed.add(at(3, 2))
+  Device.lines = []
+  expect switcher.take_reading() == [at(3, 2)]
+  expect switcher.plan([path(1, 1)])
+    == [:send(:open(at(3, 2))), :settle, :send(:close(at(1, 1))), :settle]
+
+  switcher.switch_to([path(1, 1)])
+  expect Device.lines[1..] == [question, open(3, 2), question, close(1, 1), question]
+  expect counts(switcher) == [(path(1, 1), 2, 0)]
+}
+
+test "two rows on a column, or a relay outside the layout, make it open everything" {
+  Device.closed = Set.of(each([at(2, 1), at(1, 1)], [at(1, 1), at(5, 2)]))
+  var switcher = start()
+  switcher.switch_to([path(1, 1)])
+  expect Device.lines == [question, open_all, question, close(1, 1), question]
+  expect counts(switcher) == [(path(1, 1), 1, 0)]
+}
+
+test "a wanted relay that stays closed when everything is opened is reported" {
+  (Device.closed, Device.welded) = (Set.of([at(1, 1), at(2, 1)]), Set.of([at(1, 1)]))
+  var switcher = start()
+  expect switcher.switch_to([path(1, 1)]) fails WrongRelays {
+    wrongly_closed: [at(1, 1)],
+    wrongly_open: [],
+  }
+
+  expect switcher.switch_to([path(1, 1)]) succeeds
+  expect Device.lines == [question, open_all, question, question]
+}
+
+test "a wrong answer stops the call, and the error names every wrong relay" {
+  Device.closed = Set.of([at(1, 1), at(2, 2)])
+  var switcher = start()
+  Readback.ask.answer_next(:closed([at(1, 1), at(2, 2)]))
+  Readback.ask.answer_next(:closed([at(9, 9), at(4, 3)]))
+  switcher.switch_to([path(1, 1), path(3, 2)]) catch error {
+    expect "{error}"
+      == "row 4, column 3 is wrongly closed; row 9, column 9 is wrongly closed; "
+        + "row 1, column 1 is wrongly open"
+  }
+
+  expect Device.commands == [:open(at(2, 2))] and switcher.connections() is none
+}
+
+test "a call goes on as soon as an answer is in" {
+  var switcher = start()
+  switcher.switch_to([path(1, 1)])
+  if each(false, true) { Device.closed.add(at(3, 1)) }
+
+  // There are three questions and two commands.
+  began = Clock.monotonic()
+  switcher.switch_to([path(2, 1)])
+  expect Clock.monotonic() - began == link_time * 5 + settle_time * 2
+
+  switcher.switch_to([path(2, 1)])
+  expect Clock.monotonic() - began == link_time * 6 + settle_time * 2
+}
+
+test "wanted relays stay closed after a failed write" {
+  var switcher = start()
+  switcher.switch_to([path(1, 1), path(2, 2)])
+  Device.writes_before_failure = 1
+  expect switcher.switch_to([path(1, 1), path(3, 2)]) fails DeviceError { .. }
+  expect switcher.connections() is none
+
+  (Device.writes_before_failure, Device.lines) = (none, [])
+  switcher.switch_to([path(1, 1), path(3, 2)])
+  expect Device.lines == [question, open(2, 2), question, close(3, 2), question]
+}
+
+test "a refused request asks nothing" {
+  var switcher = start()
+  switcher.switch_to([path(1, 1)])
+  Device.lines = []
+  expect switcher.switch_to([path(1, 2), path(2, 2)]) fails :two_sources(_, _)
+  expect switcher.switch_to([path(5, 1)]) fails :unknown_row("r5")
+  expect Device.lines.is_empty() and switcher.connections() == [path(1, 1)]
+}
+
+test "a script whose lock was removed still opens its relays, but no switch succeeds" {
+  var switcher = start()
+  switcher.switch_to([path(1, 1)])
+  io.remove("wear/wear.lock")
+  expect switcher.switch_to([path(1, 1)]) fails io.Error { reason: :missing, .. }
+  expect switcher.switch_to([path(2, 1)]) fails io.Error { reason: :missing, .. }
+  expect Device.closed.is_empty() and switcher.connections() is none
+}
