@@ -97,10 +97,11 @@ fn ReadbackSwitcher.break_paths(edit self, wanted: Routing) {
 // Moves the relays from where the last answer had them. If any had to move, it asks again.
 fn ReadbackSwitcher.move_and_check(edit self, target: Routing) {
   is_there = plan.plan(@switcher.current, target).is_empty()
+  closing = target.without(@switcher.current else Routing())
   @is_at_rest = false
   @switcher.move_to(target, has_just_answered: true)
   if not is_there {
-    @check(target) catch e {
+    @check(target, closing) catch e {
       @switcher.current = none
       fail e
     }
@@ -109,8 +110,17 @@ fn ReadbackSwitcher.move_and_check(edit self, target: Routing) {
   @is_at_rest = true
 }
 
-fn ReadbackSwitcher.check(edit self, expected: Routing) {
+fn ReadbackSwitcher.check(edit self, expected: Routing, just_closed: [Relay]) {
   closed = Set.of(@ask())
+
+  // Each close was counted as it was sent, in case this answer never came. The wrong relays matter
+  // more than a save that fails, which the next write makes up for.
+  for relay in just_closed {
+    if not closed.has(relay) {
+      as_cleanup(() => @switcher.wear_file.retract_closure(relay)) catch _ {}
+    }
+  }
+
   wrongly_closed = closed.keys().filter(relay => not expected.has(relay))
   wrongly_open = expected.relays().filter(relay => not closed.has(relay))
   if wrongly_closed.is_empty() and wrongly_open.is_empty() { return }

@@ -103,6 +103,16 @@ pub fn WearFile.confirm_closure(edit self, relay: Relay) fails io.Error {
   @save_or_else(relay, confirmed, confirmed)
 }
 
+// Takes back the count of a close that left its relay open, even if this fails.
+pub fn WearFile.retract_closure(edit self, relay: Relay) fails io.Error {
+  require @tally(relay).closures > 0
+  claim @has_added(old self, relay, -1, 0)
+
+  tally = @tally(relay)
+  retracted = Tally { ..tally, closures: tally.closures - 1 }
+  @save_or_else(relay, retracted, retracted)
+}
+
 pub fn WearFile.reset(edit self, relay: Relay) fails io.Error {
   @save_or_else(relay, Tally {}, @tally(relay))
 }
