@@ -24,6 +24,11 @@ pub unique type ReadbackSwitcher {
 
   // This is false after a restart or a failure, when a relay may be moving or an answer on its way.
   is_at_rest: Bool = false,
+
+  // What the next answer should list. A relay that's missing from it may have opened just then, so
+  // it's taken to be releasing until the next wait to settle, even if that's in a later call.
+  should_be_closed: List<Relay> = [],
+  may_be_releasing: Bool = false,
 }
 
 // Reads the counts and takes the lock, as `Switcher.open` does. It doesn't touch the device.
@@ -84,6 +89,8 @@ fn ReadbackSwitcher.look(edit self) -> List<Relay> {
   if not replace(edit @is_at_rest, false) { @come_to_rest() }
 
   closed = @ask()
+  if not Set.of(closed).has_all(Set.of(@should_be_closed)) { @may_be_releasing = true }
+  @should_be_closed = closed
   @switcher.go_by(layout.routing_of(@switcher.layout, closed))
   @is_at_rest = true
   closed
@@ -99,19 +106,25 @@ fn ReadbackSwitcher.move_and_check(edit self, target: Routing) {
   is_there = plan.plan(@switcher.current, target).is_empty()
   closing = target.without(@switcher.current else Routing())
   @is_at_rest = false
-  @switcher.move_to(target, has_just_answered: true)
-  if not is_there {
-    @check(target, closing) catch e {
-      @switcher.current = none
-      fail e
+  @should_be_closed = target.relays()
+  {
+    if @may_be_releasing and not closing.is_empty() { @switcher.settle() }
+    @switcher.move_to(target, has_just_answered: true)
+    if not is_there {
+      @may_be_releasing = false
+      @check(target, closing)
     }
+  } catch e {
+    @switcher.current = none
+    fail e
   }
 
   @is_at_rest = true
 }
 
 fn ReadbackSwitcher.check(edit self, expected: Routing, just_closed: [Relay]) {
-  closed = Set.of(@ask())
+  @should_be_closed = @ask()
+  closed = Set.of(@should_be_closed)
 
   // Each close was counted as it was sent, in case this answer never came. The wrong relays matter
   // more than a save that fails, which the next write makes up for.

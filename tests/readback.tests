@@ -3,9 +3,10 @@
 import io
 import relays { Device, DeviceError, Readback, WrongRelays }
 import system { FakeDisk }
+import tasks
 import ./bench { at }
 import ./readback_bench {
-  close, counts, link_time, matrix, open, open_all, path, question, settle_time, start,
+  answer_time, close, counts, link_time, matrix, open, open_all, path, question, settle_time, start,
 }
 
 with Device, Readback = matrix()
@@ -99,6 +100,44 @@ test "a call goes on as soon as an answer is in" {
 
   switcher.switch_to([path(2, 1)])
   expect Clock.monotonic() - began == link_time * 6 + settle_time * 2
+}
+
+test "a relay that's unexpectedly found open settles before a close, whichever call found it" {
+  var switcher = start(command_time: 0s)
+  Device.link_time = 0s
+  switcher.switch_to([path(1, 1)])
+  Device.reset()
+  began = Clock.monotonic()
+  match each(0..3) {
+    0 => {}
+    1 => _ = switcher.take_reading()
+    else => switcher.switch_to([])
+  }
+
+  expect Clock.monotonic() == began
+  switcher.switch_to([path(2, 1)])
+  expect not Device.has_joined_sources and Clock.monotonic() - began == settle_time * 2
+
+  switcher.switch_to([path(2, 1), path(2, 2)])
+  expect Clock.monotonic() - began == settle_time * 3
+}
+
+test "so does one that lets go just as the call after a failure asks" {
+  (Device.closed, Device.welded) = (Set.of([at(1, 1)]), Set.of([at(1, 1)]))
+  var switcher = start(command_time: 0s)
+  Device.link_time = 0s
+  expect switcher.switch_to([path(2, 1)]) fails WrongRelays { .. }
+
+  Device.welded = Set()
+  _ = tasks.all(
+    () => switcher.switch_to([path(2, 1)]),
+    () => {
+      _ = tasks.sleep(answer_time - 1ms)
+      Device.reset()
+    },
+  )
+
+  expect Device.closed.keys() == [at(2, 1)] and not Device.has_joined_sources
 }
 
 test "wanted relays stay closed after a failed write" {
