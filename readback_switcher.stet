@@ -45,7 +45,9 @@ pub fn ReadbackSwitcher.layout(self) -> read Layout { @switcher.layout }
 // Asks the matrix, and lists every closed relay by column. It moves nothing.
 pub fn ReadbackSwitcher.take_reading(edit self) -> List<Relay>
     fails DeviceError | Interrupted | io.Error uses Readback, Timer, files, tasks {
-  in_order(@look())
+  closed = @ask()
+  @start_from(closed)
+  in_order(closed)
 }
 
 // Goes by the latest reading or switch, and asks nothing. It returns none before the first, after a
@@ -58,14 +60,16 @@ pub fn ReadbackSwitcher.plan(self, wanted: [Connection]) -> List<Step> fails Ref
 }
 
 // Makes these connections and no others, and returns once the matrix has said that they're there. A
-// Refusal asks nothing. After any other failure, the connections are unknown.
+// Refusal asks nothing. After any other failure, the connections are unknown. If there's no answer,
+// a request for no connections still opens every relay before it fails.
 pub fn ReadbackSwitcher.switch_to(edit self, wanted: [Connection])
     fails Refusal | WrongRelays | DeviceError | Interrupted | io.Error
     uses Device, Readback, Timer, files, tasks {
   target = layout.route(@switcher.layout, wanted)
-  _ = @look()
+  closed = @ask_or_open_all(wants_nothing: wanted.is_empty())
+  @start_from(closed)
   @break_paths(target)
-  @move_and_check(target)
+  @move_and_check(target, wants_nothing: wanted.is_empty())
 }
 
 pub fn ReadbackSwitcher.wear(self) -> List<Wear> { @switcher.wear() }
@@ -83,47 +87,39 @@ pub fn ReadbackSwitcher.record_replacement(edit self, connection: Connection)
   @switcher.record_replacement(connection)
 }
 
-// Asks a call's first question.
-fn ReadbackSwitcher.look(edit self) -> List<Relay> {
-  @switcher.current = none
-  if not replace(edit @is_at_rest, false) { @come_to_rest() }
-
-  closed = @ask()
+// Takes in a call's first answer.
+fn ReadbackSwitcher.start_from(edit self, closed: [Relay]) {
   if not Set.of(closed).has_all(Set.of(@should_be_closed)) { @may_be_releasing = true }
   @should_be_closed = closed
   @switcher.go_by(layout.routing_of(@switcher.layout, closed))
-  @is_at_rest = true
-  closed
 }
 
 // Opens the relays that aren't wanted, or all of them if the connections aren't known.
 fn ReadbackSwitcher.break_paths(edit self, wanted: Routing) {
-  @move_and_check((@switcher.current else Routing()).shared_with(wanted))
+  kept = (@switcher.current else Routing()).shared_with(wanted)
+  @move_and_check(kept, wants_nothing: wanted.is_empty())
 }
 
 // Moves the relays from where the last answer had them. If any had to move, it asks again.
-fn ReadbackSwitcher.move_and_check(edit self, target: Routing) {
+fn ReadbackSwitcher.move_and_check(edit self, target: Routing, wants_nothing: Bool) {
   is_there = plan.plan(@switcher.current, target).is_empty()
   closing = target.without(@switcher.current else Routing())
-  @is_at_rest = false
   @should_be_closed = target.relays()
   {
     if @may_be_releasing and not closing.is_empty() { @switcher.settle() }
     @switcher.move_to(target, has_just_answered: true)
     if not is_there {
       @may_be_releasing = false
-      @check(target, closing)
+      @check(target, closing, wants_nothing)
     }
   } catch e {
-    @switcher.current = none
+    @forget()
     fail e
   }
-
-  @is_at_rest = true
 }
 
-fn ReadbackSwitcher.check(edit self, expected: Routing, just_closed: [Relay]) {
-  @should_be_closed = @ask()
+fn ReadbackSwitcher.check(edit self, expected: Routing, just_closed: [Relay], wants_nothing: Bool) {
+  @should_be_closed = @ask_or_open_all(wants_nothing)
   closed = Set.of(@should_be_closed)
 
   // Each close was counted as it was sent, in case this answer never came. The wrong relays matter
@@ -144,6 +140,34 @@ fn ReadbackSwitcher.check(edit self, expected: Routing, just_closed: [Relay]) {
   }
 }
 
+// A script that wants no connections gets its relays opened even if there's no answer.
+fn ReadbackSwitcher.ask_or_open_all(edit self, wants_nothing: Bool) -> List<Relay> {
+  @ask() catch e {
+    if wants_nothing {
+      @switcher.move_to(Routing())
+      @forget()
+    }
+
+    fail e
+  }
+}
+
+fn ReadbackSwitcher.ask(edit self) -> List<Relay> {
+  {
+    if not @is_at_rest { @come_to_rest() }
+    @is_at_rest = true
+    @get_answer()
+  } catch e {
+    @forget()
+    fail e
+  }
+}
+
+fn ReadbackSwitcher.forget(edit self) {
+  @switcher.current = none
+  @is_at_rest = false
+}
+
 // Waits out what a killed script or a failed call may have left: a command on the link, or a
 // question whose answer is still to come.
 fn ReadbackSwitcher.come_to_rest(self) {
@@ -152,7 +176,7 @@ fn ReadbackSwitcher.come_to_rest(self) {
   wait(max(@switcher.layout.command_time + @switcher.layout.settle_time, @answer_time))
 }
 
-fn ReadbackSwitcher.ask(self) -> List<Relay> {
+fn ReadbackSwitcher.get_answer(self) -> List<Relay> {
   // Another script may have taken over during any wait, and the answers would then be its own.
   @switcher.check_for_another_script()
   match tasks.limit_waits(@answer_time + listen_time, () => Readback.discard_input()) {

@@ -17,6 +17,8 @@ pub fn Routing.source_of(self, column: Int) -> Int? { @row_by_column.get(column)
 
 pub fn Routing.has(self, relay: Relay) -> Bool { @source_of(relay.column) == relay.row }
 
+pub fn Routing.is_empty(self) -> Bool { @row_by_column.is_empty() }
+
 // Adds a relay, in place of any other on its column.
 pub fn Routing.put(edit self, relay: Relay) { @row_by_column[relay.column] = relay.row }
 
