@@ -72,6 +72,33 @@ pub fn Switcher.roll_back(edit self, take transaction: Transaction)
   @switch_to(before)
 }
 
+// Asks the matrix, and then does as `Switcher.begin` does. A rollback returns to what that answer
+// showed, or to no connections if it called for opening everything.
+pub fn ReadbackSwitcher.begin(edit self, wanted: [Connection]) -> Transaction
+    fails Refusal | WrongRelays | DeviceError | Interrupted | io.Error
+    uses Device, Readback, Timer, files, tasks {
+  target = layout.route(@switcher.layout, wanted)
+  closed = @ask_or_open_all(wants_nothing: wanted.is_empty())
+  @start_from(closed)
+  before = @connections() else []
+  @break_paths(target)
+  Transaction { before, wanted }
+}
+
+pub fn ReadbackSwitcher.commit(edit self, take transaction: Transaction)
+    fails Refusal | WrongRelays | DeviceError | Interrupted | io.Error
+    uses Device, Readback, Timer, files, tasks {
+  Transaction { wanted, .. } = take transaction
+  @switch_to(wanted)
+}
+
+pub fn ReadbackSwitcher.roll_back(edit self, take transaction: Transaction)
+    fails Refusal | WrongRelays | DeviceError | Interrupted | io.Error
+    uses Device, Readback, Timer, files, tasks {
+  Transaction { before, .. } = take transaction
+  @switch_to(before)
+}
+
 // Whether a relay is known to be closed.
 spec fn Switcher.has(self, relay: Relay) -> Bool {
   @current is some(routing) and routing.has(relay)
