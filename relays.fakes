@@ -69,9 +69,13 @@ pub FakeMatrix is Device {
 
 // It never cuts a line short, and an answer that nobody waits for is lost.
 pub FakeMatrix is Readback {
-  fn end_line(self) {}
+  fn end_line(self) fails DeviceError {
+    if sim.should_fail("in a blank line") { fail DeviceError { reason: "the write was lost" } }
+  }
 
-  fn discard_input(self) -> Readback.discard_input { :done }
+  fn discard_input(self) -> Readback.discard_input {
+    if sim.should_fail("in a read") { :failed(no_answer("the link dropped")) } else { :done }
+  }
 
   fn ask(edit self) -> Readback.ask {
     @check_plug() catch e { return :failed(e) }
