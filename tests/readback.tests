@@ -123,10 +123,16 @@ test "a relay that's unexpectedly found open settles before a close, whichever c
 }
 
 test "so does one that lets go just as the call after a failure asks" {
-  (Device.closed, Device.welded) = (Set.of([at(1, 1)]), Set.of([at(1, 1)]))
   var switcher = start(command_time: 0s)
   Device.link_time = 0s
-  expect switcher.switch_to([path(2, 1)]) fails WrongRelays { .. }
+  if each(false, true) {
+    (Device.closed, Device.welded) = (Set.of([at(1, 1)]), Set.of([at(1, 1)]))
+    expect switcher.switch_to([path(2, 1)]) fails WrongRelays { .. }
+  } else {
+    Readback.ask.answer_next(:closed([]))
+    Readback.ask.answer_next(:timed_out)
+    expect switcher.switch_to([path(1, 1)]) fails DeviceError { .. }
+  }
 
   Device.welded = Set()
   _ = tasks.all(
