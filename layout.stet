@@ -101,6 +101,11 @@ AnswerTimeNotPositive is Shown {
 // `answer_time` is the longest from writing a question to having its whole answer.
 pub fn Layout.with_answer_time(self, answer_time: Duration) -> ReadbackLayout
     fails AnswerTimeNotPositive {
+  claim succeeds == (answer_time > 0s)
+  claim if succeeds {
+    identical(result.layout, self) and result.answer_time == answer_time
+  }
+
   if answer_time <= 0s { fail AnswerTimeNotPositive {} }
 
   ReadbackLayout { layout: self, answer_time }
@@ -169,8 +174,16 @@ pub fn route(layout: Layout, connections: [Connection]) -> Routing fails Refusal
 // Returns what's connected when these relays are closed. It's none if they have two rows on a
 // column, or one is outside the layout.
 pub fn routing_of(layout: Layout, closed: [Relay]) -> Routing? {
+  claim (result is not none) == layout.can_keep(closed)
+  claim if result is some(routing) {
+    every relay: Relay { routing.has(relay) == closed.has(relay) }
+  }
+
   var routing = Routing()
-  for relay in closed {
+  for done, relay in closed {
+    invariant layout.can_keep(closed[..done])
+    invariant every other: Relay { routing.has(other) == closed[..done].has(other) }
+
     if not (1 <= relay.row <= layout.rows.size and 1 <= relay.column <= layout.columns.size) {
       return none
     }
@@ -204,6 +217,12 @@ pub spec fn Layout.allows(self, connections: [Connection]) -> Bool {
 
 pub spec fn Layout.has_relay(self, relay: Relay) -> Bool {
   1 <= relay.row <= @rows.size and 1 <= relay.column <= @columns.size
+}
+
+pub spec fn Layout.can_keep(self, closed: [Relay]) -> Bool {
+  every a in closed {
+    @has_relay(a) and every b in closed { a.column != b.column or a.row == b.row }
+  }
 }
 
 pub spec fn has_relays_of(layout: Layout, routing: Routing) -> Bool {

@@ -17,6 +17,9 @@ WrongRelays is Shown {
   }
 }
 
+// Every question goes through `ask`, so none skips the steps that keep old answers out.
+claim never uses Readback except [ReadbackSwitcher.ask]
+
 // Drives one matrix. Use it with the same providers of `Device` and `Readback` while it lives.
 pub unique type ReadbackSwitcher {
   switcher: Switcher,  // What it takes to be connected is replaced by each answer.
@@ -30,6 +33,7 @@ pub unique type ReadbackSwitcher {
   should_be_closed: List<Relay> = [],
   may_be_releasing: Bool = false,
 }
+  claim every method { identical(@switcher.layout, old @switcher.layout) }
 
 // Reads the counts and takes the lock, as `Switcher.open` does. It doesn't touch the device.
 pub fn ReadbackSwitcher.open(
@@ -45,6 +49,16 @@ pub fn ReadbackSwitcher.layout(self) -> read Layout { @switcher.layout }
 // Asks the matrix, and lists every closed relay by column. It moves nothing.
 pub fn ReadbackSwitcher.take_reading(edit self) -> List<Relay>
     fails DeviceError | Interrupted | io.Error uses Readback, Timer, files, tasks {
+  claim if succeeds {
+    last Readback.ask returned :closed(relays)
+      and (every relay: Relay { result.has(relay) == relays.has(relay) })
+      and (@switcher.current is not none) == @switcher.layout.can_keep(relays)
+  }
+
+  claim if succeeds and @switcher.current is some(routing) { has_said_just(routing) }
+  claim if fails { @has_forgotten() }
+  claim identical(@switcher.wear_file, old @switcher.wear_file)
+
   closed = @ask()
   @start_from(closed)
   in_order(closed)
@@ -65,10 +79,44 @@ pub fn ReadbackSwitcher.plan(self, wanted: [Connection]) -> List<Step> fails Ref
 pub fn ReadbackSwitcher.switch_to(edit self, wanted: [Connection])
     fails Refusal | WrongRelays | DeviceError | Interrupted | io.Error
     uses Device, Readback, Timer, files, tasks {
+  spec matrix = old @switcher.layout
+
+  // No relay closes until the matrix has said, since the last open, that no unwanted one is closed.
+  claim before Device.send(command) { command is not :close(_) or has_asked_since_each_open() }
+  claim before Device.send(command) {
+    command is not :close(_)
+      or last Readback.ask returned :closed(relays)
+        and every relay in relays { matrix.asks_for(wanted, relay) }
+  }
+
+  claim before Device.send(command) {
+    if command is :close(relay) { matrix.asks_for(wanted, relay) }
+  }
+
+  // It only succeeds if the last answer came after the last command, and is just what's wanted.
+  claim if succeeds {
+    has_asked_since_each_command()
+      and last Readback.ask returned :closed(relays)
+      and every relay: Relay { relays.has(relay) == matrix.asks_for(wanted, relay) }
+  }
+
+  claim if succeeds { @switcher.has_just(wanted) }
+  claim counts_each_real_close(old @switcher.wear_file, @switcher.wear_file)
+  claim if matrix.allows(wanted) {
+    succeeds or @has_forgotten()
+  } else {
+    fails Refusal and Readback.ask never called and Device.send never called
+  }
+
   target = layout.route(@switcher.layout, wanted)
   closed = @ask_or_open_all(wants_nothing: wanted.is_empty())
   @start_from(closed)
   @break_paths(target)
+  prove has_asked_since_each_command()
+  prove @switcher.current is some(kept) and has_said_just(kept) and kept.without(target).is_empty()
+  prove every step in plan.plan(@switcher.current, target) { step is :settle | :send(:close(_)) }
+  prove last Readback.ask returned :closed(relays)
+    and every relay in relays { matrix.asks_for(wanted, relay) }
   @move_and_check(target, wants_nothing: wanted.is_empty())
 }
 
@@ -89,6 +137,11 @@ pub fn ReadbackSwitcher.record_replacement(edit self, connection: Connection)
 
 // Takes in a call's first answer.
 fn ReadbackSwitcher.start_from(edit self, closed: [Relay]) {
+  claim (@switcher.current is not none) == @switcher.layout.can_keep(closed)
+  claim if @switcher.current is some(routing) {
+    every relay: Relay { routing.has(relay) == closed.has(relay) }
+  }
+
   if not Set.of(closed).has_all(Set.of(@should_be_closed)) { @may_be_releasing = true }
   @should_be_closed = closed
   @switcher.go_by(layout.routing_of(@switcher.layout, closed))
@@ -96,12 +149,64 @@ fn ReadbackSwitcher.start_from(edit self, closed: [Relay]) {
 
 // Opens the relays that aren't wanted, or all of them if the connections aren't known.
 fn ReadbackSwitcher.break_paths(edit self, wanted: Routing) {
+  claim if succeeds {
+    @switcher.current is some(kept)
+      and (has_said_just(kept)
+        or Readback.ask never called
+          and old @switcher.current is some(was)
+          and every relay: Relay { was.has(relay) == kept.has(relay) })
+  }
+
+  claim before Device.send(command) { command is not :close(_) }
+  claim if succeeds {
+    every relay: Relay {
+      @switcher.has(relay) == ((old @switcher).has(relay) and wanted.has(relay))
+    }
+  }
+
   kept = (@switcher.current else Routing()).shared_with(wanted)
   @move_and_check(kept, wants_nothing: wanted.is_empty())
 }
 
 // Moves the relays from where the last answer had them. If any had to move, it asks again.
 fn ReadbackSwitcher.move_and_check(edit self, target: Routing, wants_nothing: Bool) {
+  proved require layout.has_relays_of(@switcher.layout, target)
+
+  spec was = old @switcher.current
+
+  // Only a request for nothing sends a command after the question, and that opens everything.
+  claim before Device.send(command) {
+    is_needed(command, was, target) and Readback.ask never called
+      or wants_nothing and command is :open_all and ReadbackSwitcher.ask failed _
+  }
+
+  claim before Device.send(command) {
+    if command is :close(_) and was is some(routing) and routing.without(target).is_empty() {
+      every Device.send(earlier) returned _ { earlier is :close(_) }
+    }
+  }
+
+  claim before Device.send(command) {
+    command is not :close(_) or not old @may_be_releasing or Switcher.settle returned _
+  }
+
+  claim if succeeds { identical(@switcher.current, some(target)) }
+  claim if succeeds {
+    if was is some(routing) and every relay: Relay { routing.has(relay) == target.has(relay) } {
+      Device.send never called and Readback.ask never called
+    } else {
+      has_asked_since_each_command() and has_said_just(target)
+    }
+  }
+
+  claim if fails { @has_forgotten() }
+  claim counts_each_real_close(old @switcher.wear_file, @switcher.wear_file)
+  claim before ReadbackSwitcher.check(_, _, just_closed, _) {
+    every relay: Relay {
+      just_closed.has(relay) == is_needed(:close(relay), was, target)
+    }
+  }
+
   is_there = plan.plan(@switcher.current, target).is_empty()
   closing = target.without(@switcher.current else Routing())
   @should_be_closed = target.relays()
@@ -119,6 +224,20 @@ fn ReadbackSwitcher.move_and_check(edit self, target: Routing, wants_nothing: Bo
 }
 
 fn ReadbackSwitcher.check(edit self, expected: Routing, just_closed: [Relay], wants_nothing: Bool) {
+  proved require just_closed.all_distinct(relay => relay)
+
+  // A close is taken back once if the answer shows its relay open, and never otherwise.
+  claim every relay: Relay {
+    retractions(relay) == if just_closed.has(relay) and was_last_found_open(relay) { 1 } else { 0 }
+  }
+
+  claim counts_each_real_close(old @switcher.wear_file, @switcher.wear_file)
+  claim if succeeds { has_said_just(expected) and Device.send never called }
+  claim if succeeds { identical(@switcher.current, old @switcher.current) }
+  claim before Device.send(command) {
+    wants_nothing and command is :open_all and ReadbackSwitcher.ask failed _
+  }
+
   @should_be_closed = @ask_or_open_all(wants_nothing)
   closed = Set.of(@should_be_closed)
 
@@ -142,6 +261,10 @@ fn ReadbackSwitcher.check(edit self, expected: Routing, just_closed: [Relay], wa
 
 // A script that wants no connections gets its relays opened even if there's no answer.
 fn ReadbackSwitcher.ask_or_open_all(edit self, wants_nothing: Bool) -> List<Relay> {
+  claim if succeeds { identical(@switcher, old @switcher) }
+  claim counts_each_close(old @switcher.wear_file, @switcher.wear_file)
+  claim if wants_nothing and fails { Switcher.move_to called }
+
   @ask() catch e {
     if wants_nothing {
       @switcher.move_to(Routing())
@@ -153,6 +276,20 @@ fn ReadbackSwitcher.ask_or_open_all(edit self, wants_nothing: Bool) -> List<Rela
 }
 
 fn ReadbackSwitcher.ask(edit self) -> List<Relay> {
+  spec matrix = old @switcher.layout
+  spec rest_time = max(matrix.command_time + matrix.settle_time, old @answer_time)
+
+  // An old answer has had time to come, and relays to settle, before the input is thrown away.
+  claim before Readback.discard_input() { old @is_at_rest or has_waited(rest_time) }
+  claim before Readback.ask() { Readback.discard_input returned :done }
+  claim if succeeds {
+    last Readback.ask returned :closed(relays) and relays == result
+  }
+
+  claim Readback.ask.calls.size <= 1
+  claim if succeeds { identical(@switcher, old @switcher) }
+  claim if fails { @has_forgotten() }
+
   {
     if not @is_at_rest { @come_to_rest() }
     @is_at_rest = true
@@ -213,8 +350,51 @@ fn give_up(reason: Str) -> never {
 }
 
 // Takes the matrix's word for what's connected.
-fn Switcher.go_by(edit self, take found: Routing?) { @current = found }
+fn Switcher.go_by(edit self, take found: Routing?) {
+  proved require if found is some(routing) { layout.has_relays_of(@layout, routing) }
+
+  // The history starts again, as if a plan had just left those relays closed.
+  if found is some(routing) {
+    proof history.a_plan_settles([], none, routing)
+    @taken = proof_only(plan.plan(none, routing))
+  }
+
+  @current = found
+}
 
 fn in_order(relays: [Relay]) -> List<Relay> {
   Set.of(relays).keys().sorted_by(relay => (relay.column, relay.row))
 }
+
+// The connections are unknown, and the next question will wait for the matrix to be at rest.
+spec fn ReadbackSwitcher.has_forgotten(self) -> Bool {
+  @switcher.current is none and not @is_at_rest
+}
+
+spec fn has_said_just(routing: Routing) -> Bool {
+  last Readback.ask returned :closed(relays)
+    and every relay: Relay { relays.has(relay) == routing.has(relay) }
+}
+
+spec fn has_asked_since_each_open() -> Bool {
+  after Device.send(command) returned _ { command is :close(_) or Readback.ask called }
+}
+
+spec fn has_asked_since_each_command() -> Bool {
+  after Device.send(_) returned _ { Readback.ask called }
+}
+
+spec fn was_last_found_open(relay: Relay) -> Bool {
+  last ReadbackSwitcher.ask returned closed and not closed.has(relay)
+}
+
+// Closes count as a Switcher's do, apart from those that are taken back.
+spec fn counts_each_real_close(was: WearFile, now: WearFile) -> Bool {
+  every relay: Relay {
+    now.tally(relay).unconfirmed == was.tally(relay).unconfirmed + closes_failed(relay)
+      and now.tally(relay).closures
+        == was.tally(relay).closures + closes_taken(relay) - retractions(relay)
+  }
+}
+
+spec fn retractions(relay: Relay) -> Int { WearFile.retract_closure(_, relay).calls.size }

@@ -117,6 +117,16 @@ fn Switcher.move_to(edit self, take wanted: Routing, has_just_answered: Bool = f
   claim if succeeds { Switcher.carry_out returned _ }
   claim identical(@current, if succeeds { some(old wanted) } else { none })
 
+  claim counts_each_close(old @wear_file, @wear_file)
+
+  claim if plan.plan(old @current, old wanted).is_empty() { Device.send never called }
+
+  // It only sends what's needed. The second says so again, for claims that look back.
+  claim before Device.send(command) { is_needed(command, old @current, old wanted) }
+  claim before Device.send(_) {
+    every Device.send(earlier) returned _ { is_needed(earlier, old @current, old wanted) }
+  }
+
   // After a failure or a restart, whatever was left on the link has time to arrive first.
   claim before Device.send(_) {
     has_just_answered or old @current is not none or has_waited(old @layout.command_time)
@@ -140,6 +150,10 @@ fn Switcher.carry_out(edit self, steps: [Step], has_just_answered: Bool) {
   // The steps are taken in order, with none left out, and none after one that went wrong.
   claim before Device.send(command) {
     steps.get(steps_taken()) == :send(command) and all_went_well()
+  }
+
+  claim before Device.send(_) {
+    every Device.send(earlier) returned _ { steps.has(:send(earlier)) }
   }
 
   claim before Switcher.settle(_) { steps.get(steps_taken()) == :settle }
@@ -244,6 +258,14 @@ fn Switcher.close(edit self, relay: Relay) {
 spec fn Switcher.has_just(self, connections: [Connection]) -> Bool {
   @current is some(routing)
     and every relay: Relay { routing.has(relay) == @layout.asks_for(connections, relay) }
+}
+
+spec fn is_needed(command: Command, current: Routing?, wanted: Routing) -> Bool {
+  match command {
+    :open_all => current is none
+    :open(relay) => current is some(routing) and routing.has(relay) and not wanted.has(relay)
+    :close(relay) => wanted.has(relay) and not (current is some(routing) and routing.has(relay))
+  }
 }
 
 spec fn has_lock() -> Bool { last WearFile.check_lock returned _ }

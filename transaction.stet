@@ -77,6 +77,34 @@ pub fn Switcher.roll_back(edit self, take transaction: Transaction)
 pub fn ReadbackSwitcher.begin(edit self, wanted: [Connection]) -> Transaction
     fails Refusal | WrongRelays | DeviceError | Interrupted | io.Error
     uses Device, Readback, Timer, files, tasks {
+  spec matrix = old @switcher.layout
+
+  claim before Device.send(command) { command is not :close(_) }
+
+  // The matrix has said, after the last command, that only wanted relays are closed.
+  claim if succeeds {
+    has_asked_since_each_command()
+      and @switcher.current is some(kept)
+      and has_said_just(kept)
+      and every relay: Relay { not kept.has(relay) or matrix.asks_for(wanted, relay) }
+  }
+
+  claim if succeeds { result.wanted == wanted }
+  claim if succeeds {
+    any ReadbackSwitcher.start_from(_, first) returned _ {
+      every relay: Relay {
+        matrix.asks_for(result.before, relay) == (matrix.can_keep(first) and first.has(relay))
+      }
+    }
+  }
+
+  claim counts_each_real_close(old @switcher.wear_file, @switcher.wear_file)
+  claim if matrix.allows(wanted) {
+    succeeds or @has_forgotten()
+  } else {
+    fails Refusal and Readback.ask never called and Device.send never called
+  }
+
   target = layout.route(@switcher.layout, wanted)
   closed = @ask_or_open_all(wants_nothing: wanted.is_empty())
   @start_from(closed)
@@ -88,6 +116,10 @@ pub fn ReadbackSwitcher.begin(edit self, wanted: [Connection]) -> Transaction
 pub fn ReadbackSwitcher.commit(edit self, take transaction: Transaction)
     fails Refusal | WrongRelays | DeviceError | Interrupted | io.Error
     uses Device, Readback, Timer, files, tasks {
+  claim never uses Device except [ReadbackSwitcher.switch_to]
+  claim before ReadbackSwitcher.switch_to(_, given) { given == old transaction.wanted }
+  claim if succeeds { ReadbackSwitcher.switch_to returned _ }
+
   Transaction { wanted, .. } = take transaction
   @switch_to(wanted)
 }
@@ -95,6 +127,10 @@ pub fn ReadbackSwitcher.commit(edit self, take transaction: Transaction)
 pub fn ReadbackSwitcher.roll_back(edit self, take transaction: Transaction)
     fails Refusal | WrongRelays | DeviceError | Interrupted | io.Error
     uses Device, Readback, Timer, files, tasks {
+  claim never uses Device except [ReadbackSwitcher.switch_to]
+  claim before ReadbackSwitcher.switch_to(_, given) { given == old transaction.before }
+  claim if succeeds { ReadbackSwitcher.switch_to returned _ }
+
   Transaction { before, .. } = take transaction
   @switch_to(before)
 }
