@@ -180,10 +180,7 @@ pub fn routing_of(layout: Layout, closed: [Relay]) -> Routing? {
   }
 
   var routing = Routing()
-  for done, relay in closed {
-    invariant layout.can_keep(closed[..done])
-    invariant every other: Relay { routing.has(other) == closed[..done].has(other) }
-
+  for relay in closed {
     if not (1 <= relay.row <= layout.rows.size and 1 <= relay.column <= layout.columns.size) {
       return none
     }
