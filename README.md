@@ -1,26 +1,27 @@
 # relays
-Switches a relay matrix for test scripts. You ask for a set of connections, and it opens the old paths and lets them settle before it closes any new one. It also counts each relay's closures in a file, so technicians know which are due for replacement.
+Switches a relay matrix for test scripts. You ask for a set of connections, and it opens the old paths and lets them settle before it closes any new one. It can read the relays back, to check that they really moved. It also counts each relay's closures in a file, so technicians know which are due for replacement.
 
 Rows are sources, and columns are what they feed. A row may feed several columns, but a column takes one row at a time.
 
 ## Using it
-Add the package with `stet add DIR lab/relays`, and put `may use files, Timer, Clock` below its entry in package.stet. Only the fake matrix uses Clock. If your program has limits, they need `may edit /dev/relay0, /var/lib/relay0`.
+Add the package with `stet add DIR lab/relays`, and put `may use files, Timer, Clock, tasks` below its entry in package.stet. Only the fake matrix uses Clock, and only reading back uses `tasks`. If your program has limits, they need `may edit /dev/relay0, /var/lib/relay0`.
 
 ```stet
 import file_changes
 import grants
 import io
-import lab/relays { Connection, Device, DeviceFile, Layout, Switcher }
+import lab/relays { Connection, Device, Layout, Readback, ReadbackFile, ReadbackSwitcher }
 
-fn start() -> Switcher {
+fn start() -> ReadbackSwitcher {
   // Name every row and column, in the device's order.
   rows: List<Text> = ["supply", "generator"]
   columns: List<Text> = ["board", "scope"]
   layout = Layout(rows, columns, settle_time: 10ms, rated_life: 1_000_000, command_time: 2ms)
-  Switcher.open(layout, grants.writable("/var/lib/relay0", new_files: :default))
+  wear_folder = grants.writable("/var/lib/relay0", new_files: :default)
+  ReadbackSwitcher.open(layout.with_answer_time(100ms), wear_folder)
 }
 
-fn test_board(edit switcher: Switcher) {
+fn test_board(edit switcher: ReadbackSwitcher) {
   switcher.switch_to([Connection { row: "supply", column: "board" }])
   switcher.switch_to([Connection { row: "generator", column: "board" }])
   switcher.switch_to([])
@@ -29,29 +30,35 @@ fn test_board(edit switcher: Switcher) {
 fn main() {
   var switcher = start()
 
-  // If the matrix is unplugged, `create` would make a plain file in its place.
+  // Open it to read first. If the matrix is unplugged, `create` would make a plain file there.
   device: Path = "/dev/relay0"
-  if not io.exists(device) { fail io.error(device, :missing) }
-  with Device = DeviceFile(file_changes.create(device)) { test_board(edit switcher) }
+  input = io.open(device)
+  with Device, Readback = ReadbackFile(file_changes.create(device), input) {
+    for relay in switcher.take_reading() { Console.print("{relay} was left closed") }
+    test_board(edit switcher)
+  }
 
   for wear in switcher.near_rated_life() { Console.print("replace {wear.connection}") }
 }
 ```
 
+**Without an answer time,** nothing is asked. Use `Switcher.open(layout, wear_folder)` and `with Device = DeviceFile(file_changes.create(device))`, as demo/main.stet does. A Switcher has the same calls, apart from `take_reading`.
+
 Give each matrix one wear folder, and name it by its full path in all of its scripts. The folder's lock is what keeps two scripts from switching at once. It ends with its script, so wear.lock never needs removing. The folder may be a symbolic link, but opening fails if wear.txt is one.
 
-| A Switcher's call | What it does |
+| Call | What it does |
 |-|-|
 | `switch_to(wanted)` | Makes these connections and no others, and returns once they've settled. |
-| `plan(wanted)` | Returns the steps that `switch_to` would take. |
+| `plan(wanted)` | Returns the writes that `switch_to` would make, and the waits for them to settle. |
 | `begin(wanted)` | Only breaks the old paths, so that you can set up instruments while they're dead. Its Transaction can't be dropped. |
 | `commit(transaction)`, `roll_back(transaction)` | Makes the new paths, or the old ones again. |
+| `take_reading()` | Asks the matrix, and lists every closed relay by its numbers. It moves nothing. |
 | `connections()` | Lists what's connected, or returns none if that isn't known. |
 | `wear()`, `wear_of(connection)` | Returns the counts of every relay, or of one. |
 | `near_rated_life(percent = 90)` | Lists the relays that have used that much of their life, most worn first. |
 | `record_replacement(connection)` | Sets a relay's counts to zero, when a new one has been put in. |
 
-**The device** gets the lines `ROUT:OPEN:ALL`, `ROUT:OPEN (@1!2)` and `ROUT:CLOS (@1!2)`, where 1 is the row and 2 the column. For another protocol, provide the port `Device` yourself, with a blocking write. Nothing is read back, so a script's first switch begins by opening every relay, and so does the next one after a failure. A matrix that's reset or switched by hand isn't noticed, so open a new Switcher after that.
+**The device** gets the lines `ROUT:OPEN:ALL`, `ROUT:OPEN (@1!2)` and `ROUT:CLOS (@1!2)`, where 1 is the row and 2 the column. For another protocol, provide the port `Device` yourself, with a blocking write. With no answer time, a script's first switch begins by opening every relay, and so does the next one after a failure. A matrix that's reset or switched by hand isn't noticed then, so open a new Switcher after that.
 
 **Give a command time if the link queues writes,** as a serial line does. It's the longest that one command takes to reach the matrix, once those before it have. It's zero if you leave it out, and if it's too short, a close can reach the matrix while an old path still conducts. Give it in all of a matrix's scripts, since each relies on the one before to have left at most one command on the link.
 
@@ -68,25 +75,54 @@ A switch waits one command time after each command, and one more before `ROUT:OP
     stet build demo/main.stet -o tmp/demo
     tmp/demo "$(tty)" tmp/wear
 
+## Reading back
+The answer time is the longest from writing `ROUT:CLOS?` to having its whole answer, such as `(@1!2,3!4)`. Allow for the longest answer at your baud rate. Set a serial line to raw with no echo, as with `stty -F /dev/relay0 raw -echo`, or the matrix gets its own answers back. demo/readback.stet is a small command to try a matrix with.
+
+A switch, or either half of a transaction, goes like this:
+1. It asks, and plans from the answer, so wanted relays that are closed stay closed. If the answer has two rows on a column, or a relay outside the layout, it starts by opening everything.
+2. If it opened any relay, it asks again once they've settled, before any close.
+3. If it closed any, it asks again once they've settled. A close isn't counted if that finds its relay open.
+
+If step 2 or 3 finds anything unexpected, the call sends nothing more. It fails with `WrongRelays`, which lists the `wrongly_closed` and the `wrongly_open`. A request that includes a welded relay can still succeed.
+
+If an answer is late or can't be understood, the call fails with a `DeviceError`. It sends nothing more, except that a request for no connections still opens every relay.
+
+The first question after a restart or a failure waits for relays to settle and for any old answer to come, which is then thrown away. That takes the answer time, or a command time and a settle time if that's longer. A relay that's unexpectedly found open gets the settle time before any close. Otherwise a call goes on as soon as an answer is in.
+
+`connections()` and `plan` go by the latest reading or switch, and a rollback by its transaction's first answer. An answer that calls for opening everything counts as unknown.
+
+For another protocol, provide the port `Readback` as well as `Device`. readback.stet says what its three operations have to do.
+
+**Its limits:** closures by hand aren't counted. A matrix that only repeats what it was told can't show a weld, or a dead relay. If a write failed just before its newline, the matrix still obeys it when the next call ends that line, even if that's a reading.
+
 ## Testing your script
-`FakeMatrix` records the commands in order, and notices if two sources are ever joined. It's in relays.fakes, which also has ways to make it fail. Give it a `link_time` to put it behind a link that takes that long for each command, and `arrivals` says when each one gets there. The worst case is a quick close after a slow open, so with `close_link_time: 0s`, even one moved relay shows a command time that's too short. This tests the script above:
+`FakeMatrix` records the commands in order, and notices if two sources are ever joined. It also answers, and its `lines` have the questions among the commands. It's in relays.fakes, which has ways to make it fail, such as `welded`, `dead` and `is_silent`. Give it a `link_time` to put it behind a link that takes that long for each command, and `arrivals` says when each one gets there. The worst case is a quick close after a slow open, so with `close_link_time: 0s`, even one moved relay shows a Switcher's command time that's too short. This tests the script above:
 
 ```stet
-import lab/relays { Device, FakeMatrix, Relay }
+import lab/relays { Device, FakeMatrix, Readback, Relay, WrongRelays }
 import sim
 import system { FakeDisk }
 
-with Device = FakeMatrix(release_time: 10ms, link_time: 2ms, close_link_time: 0s)
+with Device, Readback = FakeMatrix(release_time: 10ms, link_time: 2ms, close_link_time: 0s)
 with Fs, Disk, FileInfo, FileControl = FakeDisk.new()
+
+const supply = Relay { row: 1, column: 1 }
+const generator = Relay { row: 2, column: 1 }
 
 test "the supply is off the board before the generator is on it" {
   sim.set_max_delay(0ms)  // Otherwise the fake disk's delays could hide a wait that's too short.
   var switcher = start()
   test_board(edit switcher)
 
-  (supply, generator) = (Relay { row: 1, column: 1 }, Relay { row: 2, column: 1 })
-  expect Device.commands[1..4] == [:close(supply), :open(supply), :close(generator)]
+  expect Device.commands[..3] == [:close(supply), :open(supply), :close(generator)]
   expect not Device.has_joined_sources
+}
+
+test "the generator stays off the board if the supply's relay is welded" {
+  Device.welded = Set.of([supply])
+  var switcher = start()
+  expect test_board(edit switcher) fails WrongRelays { .. }
+  expect Device.closed.keys() == [supply]
 }
 ```
 
@@ -99,7 +135,7 @@ These hold for a matrix and a request of any size.
 - A plan ends with just the wanted relays closed, and never closes one that's closed already. It waits after its last write.
 - A plan to reach the current set is empty.
 
-**Switching**
+**Switching with no answer time**
 - From one call to the next, a Switcher is never wrong about which relays its commands have left closed. After a failure that may have moved one, it doesn't claim to know. So the rules about plans hold across any mix of switches, transactions and failures.
 - A switch takes its plan's steps in order, and sends nothing after a failed write or a wait that was cut short. Nothing else in the package sends a command.
 - After each write, a switch waits a whole command time before it writes again, starts to settle or succeeds. After a failure or a restart, it waits one before its first write too. A wait to settle lasts the settle time.
@@ -110,17 +146,28 @@ These hold for a matrix and a request of any size.
 - Asking for the connections that are known to be there sends nothing.
 - `begin` closes nothing, and leaves the connections that were both there and wanted. `commit` leaves those that `begin` was asked for, and `roll_back` those that were known to be there before it.
 
+**Reading back**
+- A switch only closes wanted relays, and only once the matrix has said, during that call and since its last open, that every unwanted relay is open. `begin` closes nothing, and a commit or a rollback is a switch.
+- A switch only succeeds if the matrix's last answer came after its last command, and is exactly what was asked for. `begin` only does if that answer has nothing unwanted.
+- A rollback asks for what its transaction's first answer showed, or for nothing if that called for opening everything.
+- A refused request asks and sends nothing. After any other failed switch, `begin` or reading, the connections are unknown.
+- After such a failure or a restart, the wait for the matrix to be at rest comes before the input is thrown away. That comes before every question.
+- A reading lists just the relays in its answer, and sends no command and changes no count. The connections are then those relays, or unknown if they call for opening everything.
+
 **Wear**
-- A relay's count in memory goes up by one for each close that the device accepts, and `unconfirmed` does for each that fails. Only `record_replacement` changes them otherwise, and only for its own relay.
+- A relay's count in memory goes up by one for each close that the device accepts, and `unconfirmed` does for each that fails. With an answer time, that closure is taken back just when the answer after it shows the relay open. Only `record_replacement` changes them otherwise, and only for its own relay.
 - A close is saved as unconfirmed before it's sent. A save that succeeds has given the disk, and synced, bytes that read back as just the counts in memory. That's so for counts of any size.
 - Opening takes the counts from the wear file, after it has the lock. They only start from zero if nothing has that name, and it doesn't succeed if the name is a symbolic link.
 - Reading the file passes over no bad line, except at the journal's end, where it's taken for a torn write. Such an end is too short to have been two records. Each relay gets the totals in its latest record, so going over the records again changes no count.
 - `wear()` has every relay, and it and `wear_of` give each its own names and counts. `near_rated_life` lists just those that have reached the percentage.
 
-The proofs stop at the port `Device`, and at the calls that read and write the wear file.
+The proofs stop at the ports `Device` and `Readback`, and at the calls that read and write the wear file.
 
 ## What's only tested
-- The lines that `DeviceFile` writes, and `FakeMatrix`.
+- The lines that `DeviceFile` and `ReadbackFile` write, how answers are read and thrown away, and `FakeMatrix`. Both files are also tried on a pseudo-terminal.
+- With an answer time: that a switch succeeds on a working matrix, which lines it sends, what `WrongRelays` lists, and what happens with no answer. Those are compared with a model.
+- That a ReadbackSwitcher's `connections()`, `plan` and calls about wear answer as a Switcher's do.
+- That a late answer is refused, that an old one is never taken, and that a relay which is found open settles before a close.
 - That those waits make each open arrive a settle time before any later close, and how long a whole call takes. That's tested on simulated links of uneven speed, with deadlines, failed writes and kills.
 - That records are appended to the file that was saved, that the disk holds what it was given, and so that counts survive a crash. That's tested with simulated disk faults, crashes, torn or garbled writes and power cuts, and with real kills.
 - That after a deadline or one disk fault, a restart has just the counts that the script had.
@@ -129,9 +176,9 @@ The proofs stop at the port `Device`, and at the calls that read and write the w
 - That scripts which share a wear folder take turns, and that one whose lock is removed leaves the next one's relays and counts alone. A write that's already under way at that moment can't be stopped.
 - That a Transaction can't be dropped or used twice, and a Switcher can't be copied. The compiler enforces those, and a test has it refuse such scripts.
 - That a wear folder may be a link, and that a refused link is left as it is.
-- That the examples here work in a program that gives the package only the grants above.
+- That the examples here work in a program that gives the package only the grants above, and that scripts with no answer time need nothing new.
 - Which layouts are refused, what a refusal says, and the order of the lists that are returned.
 
 That a count doesn't overflow 63 bits is checked at run time.
 
-It hasn't been run on a real matrix. All of the above assumes that the link keeps commands in order and takes at most the command time for each, that the device obeys each within the settle time of its arrival, that a Switcher keeps the same device, and that nothing else switches or resets it. That includes a script's own calls of `Device.send`.
+It hasn't been run on a real matrix. All of the above assumes that the link keeps commands in order and takes at most the command time for each, that the device obeys each within the settle time of its arrival, that a Switcher keeps the same device, and that nothing else switches or resets it. That includes a script's own calls of `Device.send`. With an answer time, that only has to hold during each call, but the answers have to be true, and a leftover one has to come within the answer time or before the next call starts.

@@ -23,13 +23,9 @@ with tempfile.TemporaryDirectory() as folder:
     _, added = stet("add", package, "lab/relays")
     grants = (app / "package.stet").read_text()
     grants = grants.replace("may run nothing", "may edit /dev/relay0, /var/lib/relay0")
-    (app / "package.stet").write_text(grants.rstrip() + "\n  may use files, Timer, Clock\n")
+    (app / "package.stet").write_text(grants.rstrip() + "\n  may use files, Timer, Clock, tasks\n")
 
     (app / "src/main.stet").write_text(script)
     (app / "src/main.tests").write_text(tests)
     code, output = stet("test")
     assert code == 0, added + output
-
-    (app / "src/main.stet").write_text(script.replace("command_time: 2ms", "command_time: 1ms"))
-    code, output = stet("test")
-    assert code == 1 and "expect not Device.has_joined_sources" in output, output
