@@ -19,6 +19,7 @@ WrongRelays is Shown {
 
 // Every question goes through `ask`, so none skips the steps that keep old answers out.
 claim never uses Readback except [ReadbackSwitcher.ask]
+claim never uses WearFile.retract_closure except [ReadbackSwitcher.check]
 
 // Drives one matrix. Use it with the same providers of `Device` and `Readback` while it lives.
 pub unique type ReadbackSwitcher {
@@ -34,12 +35,22 @@ pub unique type ReadbackSwitcher {
   may_be_releasing: Bool = false,
 }
   claim every method { identical(@switcher.layout, old @switcher.layout) }
+  claim every pub method except [record_replacement] {
+    counts_each_real_close(old @switcher.wear_file, @switcher.wear_file)
+  }
+
+  // An old answer has had time to come, and relays to settle, before the input is thrown away.
+  claim every pub method {
+    before Readback.discard_input() { old @is_at_rest or has_waited((old self).rest_time()) }
+  }
 
 // Reads the counts and takes the lock, as `Switcher.open` does. It doesn't touch the device.
 pub fn ReadbackSwitcher.open(
   take layout: ReadbackLayout,
   take wear_folder: grants.Writable,
 ) -> ReadbackSwitcher fails InUse | DamagedWearFile | io.Error uses files {
+  claim if succeeds { result.has_forgotten() }
+
   switcher = Switcher.open(layout.layout, wear_folder)
   ReadbackSwitcher { switcher, answer_time: layout.answer_time }
 }
@@ -101,7 +112,6 @@ pub fn ReadbackSwitcher.switch_to(edit self, wanted: [Connection])
   }
 
   claim if succeeds { @switcher.has_just(wanted) }
-  claim counts_each_real_close(old @switcher.wear_file, @switcher.wear_file)
   claim if matrix.allows(wanted) {
     succeeds or @has_forgotten()
   } else {
@@ -276,11 +286,6 @@ fn ReadbackSwitcher.ask_or_open_all(edit self, wants_nothing: Bool) -> List<Rela
 }
 
 fn ReadbackSwitcher.ask(edit self) -> List<Relay> {
-  spec matrix = old @switcher.layout
-  spec rest_time = max(matrix.command_time + matrix.settle_time, old @answer_time)
-
-  // An old answer has had time to come, and relays to settle, before the input is thrown away.
-  claim before Readback.discard_input() { old @is_at_rest or has_waited(rest_time) }
   claim before Readback.ask() { Readback.discard_input returned :done }
   claim if succeeds {
     last Readback.ask returned :closed(relays) and relays == result
@@ -369,6 +374,10 @@ fn in_order(relays: [Relay]) -> List<Relay> {
 // The connections are unknown, and the next question will wait for the matrix to be at rest.
 spec fn ReadbackSwitcher.has_forgotten(self) -> Bool {
   @switcher.current is none and not @is_at_rest
+}
+
+spec fn ReadbackSwitcher.rest_time(self) -> Duration {
+  max(@switcher.layout.command_time + @switcher.layout.settle_time, @answer_time)
 }
 
 spec fn has_said_just(routing: Routing) -> Bool {

@@ -89,7 +89,12 @@ pub fn ReadbackSwitcher.begin(edit self, wanted: [Connection]) -> Transaction
       and every relay: Relay { not kept.has(relay) or matrix.asks_for(wanted, relay) }
   }
 
+  // The transaction remembers both ways out, and the way back is the answer before any command.
   claim if succeeds { result.wanted == wanted }
+  claim before ReadbackSwitcher.start_from(_, first) {
+    Device.send never called and last Readback.ask returned :closed(relays) and relays == first
+  }
+
   claim if succeeds {
     any ReadbackSwitcher.start_from(_, first) returned _ {
       every relay: Relay {
@@ -98,7 +103,6 @@ pub fn ReadbackSwitcher.begin(edit self, wanted: [Connection]) -> Transaction
     }
   }
 
-  claim counts_each_real_close(old @switcher.wear_file, @switcher.wear_file)
   claim if matrix.allows(wanted) {
     succeeds or @has_forgotten()
   } else {
