@@ -8,7 +8,7 @@
 1. Two sources are never on one column at once, even for a moment. With a true command time, that's so at the matrix itself, however many commands a switch has.
 2. A relay that's being replaced opens, and has time to settle, before any relay on its row or column closes. Each open reaches the matrix at least the settle time before any later close does, even after a failed switch or a killed script.
 3. A switch that succeeds leaves exactly the connections that were asked for, and returns only once its last command has arrived and settled.
-4. Asking for the connections that are already there writes nothing, and doesn't wait. With an answer time it sends one question, and only waits for that.
+4. Asking for the connections that are already there writes nothing, and doesn't wait. With an answer time it sends one question, and only waits to ask that and for its answer.
 5. A relay's wear count goes up by one for each closure that happens, and for nothing else. Waiting for the link never adds or loses a closure, or leaves one unconfirmed.
 6. A restart never counts a closure twice, and never loses one that was counted.
 7. With an answer time, no relay is closed unless the matrix has said, during that call and since its last open, that every unwanted relay is open.

@@ -44,6 +44,7 @@ pub unique type Switcher {
   current: Routing? = none,  // This is none while it isn't known which relays are closed.
 
   // The steps that have been taken since it was opened, or since the last switch that failed.
+  // An answer from the matrix replaces them with steps that would have led to it.
   taken: ProofOnly<List<Step>> = proof_only([]),
 }
   // It's never wrong about which relays are closed, whatever was closed before those steps.
