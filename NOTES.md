@@ -1,8 +1,8 @@
 # Notes
 
 ## Open questions
-- **Is it all right that a script with an answer time opens a `ReadbackSwitcher`, and not a `Switcher`?** It has the same calls. If `Switcher` could ask, Stet would make every script provide a port for the answers and grant `tasks`, so today's scripts wouldn't compile.
-- **After `ROUT:OPEN:ALL`, is a wanted relay that's still closed "unexpected"?** It's taken to be, since it was told to open and didn't. The call fails and names it. The same request then succeeds, if that relay is the only one closed.
+- **Should `connect` be refused when another row has the column?** It is, with `two_sources`, since it may open nothing and rule 1 comes first. Disconnect the other row, and then connect. With an answer time, a list that isn't empty is also refused while any other column has two rows, since a close could carry both sources further.
+- **With no answer time, what should the two calls do in a new script, or after a failure?** Any column may be taken then, so `connect` sends nothing and fails with `ConnectionsUnknown`, unless its list is empty. A switch has to come first. `disconnect` opens every relay that it's given, and the connections stay unknown. It sends its first open twice, since one may be lost on the end of a line that was cut short.
 
 ## Rules that must always hold
 1. Two sources are never on one column at once, even for a moment. With a true command time, that's so at the matrix itself, however many commands a switch has.
@@ -11,14 +11,17 @@
 4. Asking for the connections that are already there writes nothing, and doesn't wait. With an answer time it sends one question, and only waits to ask that and for its answer.
 5. A relay's wear count goes up by one for each closure that happens, and for nothing else. Waiting for the link never adds or loses a closure, or leaves one unconfirmed.
 6. A restart never counts a closure twice, and never loses one that was counted.
-7. With an answer time, no relay is closed unless the matrix has said, during that call and since its last open, that every unwanted relay is open.
+7. With an answer time, no relay is closed unless the matrix has said, during that call and since its last open, that every unwanted relay is open. For `connect`, those are the ones that would leave two rows on a column.
 8. With an answer time, a switch succeeds only if the matrix's last answer is exactly what was asked for.
 9. An answer that's left over from a failed call or a killed script is never taken for a new one, if it comes within the answer time or before the next call starts.
+10. `connect` and `disconnect` move no relay that they weren't given. `connect` opens nothing, and `disconnect` closes nothing.
+11. When either succeeds, every connection that it was given is made, or broken, and has settled.
 
 ## Other rules
 - A name may be used once among the rows and once among the columns. The settle time, the rated life and any answer time have to be more than zero, and the command time can't be negative.
-- A request with an unknown name, or with two rows on one column, is refused whole and changes nothing. A connection that's listed twice counts once.
+- A request with an unknown name, or with two rows on one column, is refused whole and changes nothing, except that `disconnect` may name several rows of a column. A connection that's listed twice counts once.
 - A switch that's canceled or out of time stops at its next wait, and fails with `Interrupted`. With a command time there's a wait after each command and before `ROUT:OPEN:ALL`, so it may leave old paths closed. To open everything after a deadline, switch inside `as_cleanup`.
+- What's said here of a switch's deadlines, lock and saves goes for `connect` and `disconnect` too. If the connections are unknown and there's no answer time, `disconnect` waits a command time before its first open.
 - Opening a Switcher doesn't touch the device, and nor does dropping one. Relays stay as the script left them.
 - While one script has the wear folder, another's `Switcher.open` fails at once with `InUse`, even if it only wants the counts.
 - If wear.lock is removed or replaced while a script has it, or the whole folder is, that script's switches and saves fail from then on with an `io.Error` that names wear.lock. It closes no relay. It still opens them, unless there's a new lock file, since they may then be another script's. A new Switcher takes the lock again.
@@ -36,7 +39,10 @@
 - Before the first question of a script, and the first after a failure, a call writes a blank line to end any that was cut short. It then waits the answer time, or a command time and a settle time if that's longer.
 - Whatever has arrived is thrown away before each question. If the matrix is still talking after the answer time, the call fails as a device error.
 - An answer ends at a newline or a carriage return. Blank lines before it are skipped, and a relay that it lists twice counts once.
-- If a relay that should be closed is found open, the next close waits the settle time first, even if that's in a later call. `plan` doesn't list that wait, or the questions.
-- A request for no connections sends `ROUT:OPEN:ALL` if any of its questions gets no answer. That includes `begin([])`, and a commit or a rollback to no connections. If it's canceled or out of time it tries to as well, but stops at the next wait.
+- If a relay that should be closed is found open, the next close waits the settle time first, even if that's in a later call. `plan` doesn't list that wait, or the questions. A `disconnect` of that relay waits too, though it sends no command. A relay that's found closed is taken to have settled, as rule 4 needs.
+- After `ROUT:OPEN:ALL`, a wanted relay that's still closed is unexpected, so the call fails and names it.
+- `connect` and `disconnect` leave a relay outside the layout as it is, and the connections are unknown while it's closed. It still takes up its column, and a refusal calls it "unnamed row 5", for example.
+- A `connect` that's refused for what's in the answer has sent just that question, and the connections go by the answer.
+- A switch to no connections sends `ROUT:OPEN:ALL` if any of its questions gets no answer. That includes `begin([])`, and a commit or a rollback to no connections. If it's canceled or out of time it tries to as well, but stops at the next wait.
 - A close is counted as it's sent, and taken back if the answer after it shows that relay open. If that can't be saved, the call still fails with the wrong relays, and the next write saves it.
 - A reading that fails leaves the connections unknown. A script that has lost its lock to another asks nothing.
