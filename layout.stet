@@ -192,6 +192,20 @@ pub fn routing_of(layout: Layout, closed: [Relay]) -> Routing? {
   routing
 }
 
+// Returns what's connected when all of these relays are closed, unless two rows are on a column.
+pub fn combine(layout: Layout, relays: [Relay]) -> Routing fails Refusal {
+  var routing = Routing()
+  for relay in relays {
+    if routing.source_of(relay.column) is some(row) and row != relay.row {
+      fail Refusal.two_sources(layout.connection(Relay { ..relay, row }), layout.connection(relay))
+    }
+
+    routing.put(relay)
+  }
+
+  routing
+}
+
 // What a request means, in terms of the lists of names that the script gave.
 
 pub spec fn Layout.joins(self, relay: Relay, connection: Connection) -> Bool {

@@ -3,7 +3,7 @@
 
 pub module
 
-part device, readback, readback_switcher, transaction, wear
+part connect, device, readback, readback_switcher, transaction, wear
 
 import grants
 import io
