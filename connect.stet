@@ -26,3 +26,16 @@ pub fn Switcher.connect(edit self, connections: [Connection])
     fail ConnectionsUnknown {}
   }
 }
+
+// Breaks these connections, closes nothing, and returns once they've settled. They may have several
+// rows of one column. If the connections aren't known, it opens each of these, and they stay
+// unknown. It fails as `switch_to` does.
+pub fn Switcher.disconnect(edit self, connections: [Connection])
+    fails Refusal | DeviceError | Interrupted | io.Error uses Device, Timer, files {
+  given = layout.relays_of(@layout, connections)
+  if @current is some(routing) { return @move_to(routing.after_opening(given)) }
+
+  // A command may have been left on the link, as before `open_all`.
+  if not given.is_empty() { @wait_for_link() }
+  @carry_out(plan.open_blindly(given), has_just_answered: false)
+}

@@ -171,6 +171,13 @@ pub fn route(layout: Layout, connections: [Connection]) -> Routing fails Refusal
   routing
 }
 
+// Lists each connection's relay once. Unlike `route`, it allows several rows on a column.
+pub fn relays_of(layout: Layout, connections: [Connection]) -> List<Relay> fails Refusal {
+  var relays = Set<Relay>()
+  for connection in connections { relays.add(layout.relay(connection)) }
+  relays.keys()
+}
+
 // Returns what's connected when these relays are closed. It's none if they have two rows on a
 // column, or one is outside the layout.
 pub fn routing_of(layout: Layout, closed: [Relay]) -> Routing? {

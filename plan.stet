@@ -17,6 +17,12 @@ pub fn plan(current: Routing?, wanted: Routing) -> List<Step> {
   phase(opens) + phase(closes)
 }
 
+// Opens these relays when it isn't known which are closed. A killed script or a failed write may
+// have cut a line short, and the first command would be lost on the end of it. So that's repeated.
+pub fn open_blindly(relays: [Relay]) -> List<Step> {
+  phase((relays.first_items(1) + relays).map(relay => :open(relay)))
+}
+
 fn phase(commands: [Command]) -> List<Step> {
   if commands.is_empty() { [] } else { commands.map(command => Step.send(command)) + [:settle] }
 }

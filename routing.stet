@@ -46,3 +46,11 @@ pub fn Routing.shared_with(self, other: Routing) -> Routing {
     row_by_column: @row_by_column.filter((column, row) => other.has(Relay { row, column })),
   }
 }
+
+// Returns what's left when these relays are opened.
+pub fn Routing.after_opening(self, relays: [Relay]) -> Routing {
+  opened = Set.of(relays)
+  Routing {
+    row_by_column: @row_by_column.filter((column, row) => not opened.has(Relay { row, column })),
+  }
+}
