@@ -39,3 +39,39 @@ pub fn Switcher.disconnect(edit self, connections: [Connection])
   if not given.is_empty() { @wait_for_link() }
   @carry_out(plan.open_blindly(given), has_just_answered: false)
 }
+
+// Asks the matrix, and makes these connections beside those in its answer. It's refused if two rows
+// would then be on a column, and the connections then go by that answer.
+pub fn ReadbackSwitcher.connect(edit self, connections: [Connection])
+    fails Refusal | WrongRelays | DeviceError | Interrupted | io.Error
+    uses Device, Readback, Timer, files, tasks {
+  given = layout.route(@switcher.layout, connections).relays()
+  closed = @ask()
+  @start_from(closed)
+  if not given.is_empty() { _ = layout.combine(@switcher.layout, closed + given) }
+
+  @move_just(closed, opening: [], closing: Set.of(given).difference(Set.of(closed)).keys())
+}
+
+// Moves these relays from where an answer had them, and asks again if there were any. A switch
+// would open everything if that answer wasn't a set of connections, and this leaves the others
+// alone.
+fn ReadbackSwitcher.move_just(edit self, closed: [Relay], opening: [Relay], closing: [Relay]) {
+  expected = Set.of(closed).difference(Set.of(opening)).keys() + closing
+  steps = plan.open_then_close(opening, closing)
+  @should_be_closed = expected
+  @switcher.current = none
+  {
+    if @may_be_releasing and not closing.is_empty() { @switcher.settle() }
+    @switcher.carry_out(steps, has_just_answered: true)
+    if not steps.is_empty() {
+      @may_be_releasing = false
+      @check(expected, closing, wants_nothing: false)
+    }
+  } catch e {
+    @forget()
+    fail e
+  }
+
+  @switcher.go_by(layout.routing_of(@switcher.layout, expected))
+}

@@ -204,13 +204,25 @@ pub fn combine(layout: Layout, relays: [Relay]) -> Routing fails Refusal {
   var routing = Routing()
   for relay in relays {
     if routing.source_of(relay.column) is some(row) and row != relay.row {
-      fail Refusal.two_sources(layout.connection(Relay { ..relay, row }), layout.connection(relay))
+      fail Refusal.two_sources(layout.describe(Relay { ..relay, row }), layout.describe(relay))
     }
 
     routing.put(relay)
   }
 
   routing
+}
+
+// An answer may have a relay that's outside the layout.
+fn Layout.describe(self, relay: Relay) -> Connection {
+  Connection {
+    row: name_of(@rows, relay.row) else "unnamed row {relay.row}",
+    column: name_of(@columns, relay.column) else "unnamed column {relay.column}",
+  }
+}
+
+fn name_of(names: [Text], number: Int) -> Text? {
+  if 1 <= number <= names.size { names[number - 1] } else { none }
 }
 
 // What a request means, in terms of the lists of names that the script gave.

@@ -12,15 +12,17 @@ pub type Step = send(Command) | settle
 pub fn plan(current: Routing?, wanted: Routing) -> List<Step> {
   routing = current else return phase([:open_all]) + phase(wanted.relays().map(r => :close(r)))
 
-  opens = routing.without(wanted).map(relay => Command.open(relay))
-  closes = wanted.without(routing).map(relay => Command.close(relay))
-  phase(opens) + phase(closes)
+  open_then_close(routing.without(wanted), wanted.without(routing))
+}
+
+pub fn open_then_close(opening: [Relay], closing: [Relay]) -> List<Step> {
+  phase(opening.map(relay => :open(relay))) + phase(closing.map(relay => :close(relay)))
 }
 
 // Opens these relays when it isn't known which are closed. A killed script or a failed write may
 // have cut a line short, and the first command would be lost on the end of it. So that's repeated.
 pub fn open_blindly(relays: [Relay]) -> List<Step> {
-  phase((relays.first_items(1) + relays).map(relay => :open(relay)))
+  open_then_close(relays.first_items(1) + relays, [])
 }
 
 fn phase(commands: [Command]) -> List<Step> {

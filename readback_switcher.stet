@@ -225,7 +225,7 @@ fn ReadbackSwitcher.move_and_check(edit self, target: Routing, wants_nothing: Bo
     @switcher.move_to(target, has_just_answered: true)
     if not is_there {
       @may_be_releasing = false
-      @check(target, closing, wants_nothing)
+      @check(target.relays(), closing, wants_nothing)
     }
   } catch e {
     @forget()
@@ -233,7 +233,7 @@ fn ReadbackSwitcher.move_and_check(edit self, target: Routing, wants_nothing: Bo
   }
 }
 
-fn ReadbackSwitcher.check(edit self, expected: Routing, just_closed: [Relay], wants_nothing: Bool) {
+fn ReadbackSwitcher.check(edit self, expected: [Relay], just_closed: [Relay], wants_nothing: Bool) {
   proved require just_closed.all_distinct(relay => relay)
 
   // A close is taken back once if the answer shows its relay open, and never otherwise.
@@ -242,7 +242,7 @@ fn ReadbackSwitcher.check(edit self, expected: Routing, just_closed: [Relay], wa
   }
 
   claim counts_each_real_close(old @switcher.wear_file, @switcher.wear_file)
-  claim if succeeds { has_said_just(expected) and Device.send never called }
+  claim if succeeds { has_listed_just(expected) and Device.send never called }
   claim if succeeds { identical(@switcher.current, old @switcher.current) }
   claim before Device.send(command) {
     wants_nothing and command is :open_all and ReadbackSwitcher.ask failed _
@@ -259,8 +259,8 @@ fn ReadbackSwitcher.check(edit self, expected: Routing, just_closed: [Relay], wa
     }
   }
 
-  wrongly_closed = closed.keys().filter(relay => not expected.has(relay))
-  wrongly_open = expected.relays().filter(relay => not closed.has(relay))
+  wrongly_closed = closed.difference(Set.of(expected)).keys()
+  wrongly_open = expected.filter(relay => not closed.has(relay))
   if wrongly_closed.is_empty() and wrongly_open.is_empty() { return }
 
   fail WrongRelays {
@@ -383,6 +383,11 @@ spec fn ReadbackSwitcher.rest_time(self) -> Duration {
 spec fn has_said_just(routing: Routing) -> Bool {
   last Readback.ask returned :closed(relays)
     and every relay: Relay { relays.has(relay) == routing.has(relay) }
+}
+
+spec fn has_listed_just(expected: [Relay]) -> Bool {
+  last Readback.ask returned :closed(relays)
+    and every relay: Relay { relays.has(relay) == expected.has(relay) }
 }
 
 spec fn has_asked_since_each_open() -> Bool {
