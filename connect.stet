@@ -53,6 +53,17 @@ pub fn ReadbackSwitcher.connect(edit self, connections: [Connection])
   @move_just(closed, opening: [], closing: Set.of(given).difference(Set.of(closed)).keys())
 }
 
+// Asks the matrix, and opens those of these connections that are in its answer. They may have
+// several rows of one column.
+pub fn ReadbackSwitcher.disconnect(edit self, connections: [Connection])
+    fails Refusal | WrongRelays | DeviceError | Interrupted | io.Error
+    uses Device, Readback, Timer, files, tasks {
+  given = layout.relays_of(@switcher.layout, connections)
+  closed = @ask()
+  @start_from(closed)
+  @move_just(closed, opening: Set.of(given).intersection(Set.of(closed)).keys(), closing: [])
+}
+
 // Moves these relays from where an answer had them, and asks again if there were any. A switch
 // would open everything if that answer wasn't a set of connections, and this leaves the others
 // alone.

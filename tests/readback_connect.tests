@@ -1,12 +1,81 @@
 // Connecting and disconnecting with an answer time.
 
-import relays { Device, Readback, WrongRelays }
+import relays { Device, DeviceError, Readback, WrongRelays }
 import system { FakeDisk }
 import ./bench { at }
-import ./readback_bench { close, counts, matrix, path, question, settle_time, start }
+import ./readback_bench { close, counts, matrix, open, path, question, settle_time, start }
 
 with Device, Readback = matrix()
 with Fs, Disk, FileInfo, FileControl = FakeDisk.new()
+
+test "the others are those in the answer, even in a new script" {
+  Device.closed = Set.of([at(1, 1)])
+  var switcher = start()
+  switcher.connect([path(2, 2)])
+  expect Device.lines == [question, close(2, 2), question]
+
+  Device.closed.add(at(3, 3))
+  switcher.disconnect([path(2, 2)])
+  expect Device.lines[3..] == [question, open(2, 2), question]
+  expect switcher.connections() == [path(1, 1), path(3, 3)]
+
+  switcher.connect([path(3, 3)])
+  expect Device.lines[6..] == [question] and counts(switcher) == [(path(2, 2), 1, 0)]
+}
+
+test "disconnect reports a weld, and connect a dead relay" {
+  (Device.closed, Device.welded) = (Set.of([at(1, 1)]), Set.of([at(1, 1)]))
+  Device.dead = Set.of([at(2, 2)])
+  var switcher = start()
+  expect switcher.disconnect([path(1, 1)]) fails WrongRelays {
+    wrongly_closed: [at(1, 1)],
+    wrongly_open: [],
+  }
+
+  expect Device.lines == [question, open(1, 1), question] and switcher.connections() is none
+
+  expect switcher.connect([path(2, 2)]) fails WrongRelays {
+    wrongly_closed: [],
+    wrongly_open: [at(2, 2)],
+  }
+
+  expect Device.lines[3..] == [question, close(2, 2), question] and counts(switcher).is_empty()
+}
+
+test "with no answer neither call sends anything more, even for an empty list" {
+  (Device.closed, Device.is_silent) = (Set.of([at(1, 1)]), true)
+  var switcher = start()
+  expect switcher.disconnect([path(1, 1)]) fails DeviceError { .. }
+  expect switcher.disconnect([]) fails DeviceError { .. }
+  expect switcher.connect([]) fails DeviceError { .. }
+  expect Device.lines == [question, question, question]
+}
+
+test "nor does a disconnect of the last relay, if its second answer doesn't come" {
+  Device.is_silent = true
+  var switcher = start()
+  Readback.ask.answer_next(:closed([at(1, 1)]))
+  expect switcher.disconnect([path(1, 1)]) fails DeviceError { .. }
+  expect Device.lines == [open(1, 1), question] and switcher.connections() is none
+}
+
+test "a list that's refused by itself asks nothing" {
+  var switcher = start()
+  expect switcher.connect([path(1, 1), path(2, 1)]) fails :two_sources(_, _)
+  expect switcher.connect([path(9, 1)]) fails :unknown_row("r9")
+  expect switcher.disconnect([path(1, 1), path(1, 9)]) fails :unknown_column("c9")
+  expect Device.lines.is_empty()
+}
+
+test "disconnect can take rows off a column one at a time, without opening everything" {
+  Device.closed = Set.of([at(1, 1), at(2, 1), at(3, 1), at(4, 4)])
+  var switcher = start()
+  switcher.disconnect([path(1, 1), path(4, 1)])
+  expect Device.lines == [question, open(1, 1), question] and switcher.connections() is none
+
+  switcher.disconnect([path(2, 1)])
+  expect switcher.connections() == [path(3, 1), path(4, 4)]
+}
 
 test "connect is refused if the answer has another row on one of its columns" {
   Device.closed = Set.of([at(1, 1)])
