@@ -50,7 +50,9 @@ pub fn ReadbackSwitcher.connect(edit self, connections: [Connection])
   @start_from(closed)
   if not given.is_empty() { _ = layout.combine(@switcher.layout, closed + given) }
 
-  @move_just(closed, opening: [], closing: Set.of(given).difference(Set.of(closed)).keys())
+  closing = Set.of(given).difference(Set.of(closed)).keys()
+  settles_first = not closing.is_empty() and not @releasing.is_empty()
+  @move_just(closed, opening: [], closing: closing, settles_first: settles_first)
 }
 
 // Asks the matrix, and opens those of these connections that are in its answer. They may have
@@ -61,24 +63,32 @@ pub fn ReadbackSwitcher.disconnect(edit self, connections: [Connection])
   given = layout.relays_of(@switcher.layout, connections)
   closed = @ask()
   @start_from(closed)
-  @move_just(closed, opening: Set.of(given).intersection(Set.of(closed)).keys(), closing: [])
+  opening = Set.of(given).intersection(Set.of(closed)).keys()
+
+  // A relay that was unexpectedly found open needs no command, but it may still conduct.
+  settles_first = opening.is_empty() and given.any(relay => @releasing.has(relay))
+  @move_just(closed, opening, closing: [], settles_first: settles_first)
 }
 
 // Moves these relays from where an answer had them, and asks again if there were any. A switch
 // would open everything if that answer wasn't a set of connections, and this leaves the others
 // alone.
-fn ReadbackSwitcher.move_just(edit self, closed: [Relay], opening: [Relay], closing: [Relay]) {
+fn ReadbackSwitcher.move_just(
+  edit self,
+  closed: [Relay],
+  opening: [Relay],
+  closing: [Relay],
+  settles_first: Bool,
+) {
   expected = Set.of(closed).difference(Set.of(opening)).keys() + closing
   steps = plan.open_then_close(opening, closing)
   @should_be_closed = expected
   @switcher.current = none
   {
-    if @may_be_releasing and not closing.is_empty() { @switcher.settle() }
+    if settles_first { @switcher.settle() }
     @switcher.carry_out(steps, has_just_answered: true)
-    if not steps.is_empty() {
-      @may_be_releasing = false
-      @check(expected, closing, wants_nothing: false)
-    }
+    if settles_first or not steps.is_empty() { @releasing = Set() }
+    if not steps.is_empty() { @check(expected, closing, wants_nothing: false) }
   } catch e {
     @forget()
     fail e

@@ -32,7 +32,7 @@ pub unique type ReadbackSwitcher {
   // What the next answer should list. A relay that's missing from it may have opened just then, so
   // it's taken to be releasing until the next wait to settle, even if that's in a later call.
   should_be_closed: List<Relay> = [],
-  may_be_releasing: Bool = false,
+  releasing: Set<Relay> = Set(),
 }
   claim every method { identical(@switcher.layout, old @switcher.layout) }
   claim every pub method except [record_replacement] {
@@ -152,7 +152,7 @@ fn ReadbackSwitcher.start_from(edit self, closed: [Relay]) {
     every relay: Relay { routing.has(relay) == closed.has(relay) }
   }
 
-  if not Set.of(closed).has_all(Set.of(@should_be_closed)) { @may_be_releasing = true }
+  @releasing.add_all(Set.of(@should_be_closed).difference(Set.of(closed)))
   @should_be_closed = closed
   @switcher.go_by(layout.routing_of(@switcher.layout, closed))
 }
@@ -197,7 +197,7 @@ fn ReadbackSwitcher.move_and_check(edit self, target: Routing, wants_nothing: Bo
   }
 
   claim before Device.send(command) {
-    command is not :close(_) or not old @may_be_releasing or Switcher.settle returned _
+    command is not :close(_) or (old @releasing).is_empty() or Switcher.settle returned _
   }
 
   claim if succeeds { identical(@switcher.current, some(target)) }
@@ -221,10 +221,10 @@ fn ReadbackSwitcher.move_and_check(edit self, target: Routing, wants_nothing: Bo
   closing = target.without(@switcher.current else Routing())
   @should_be_closed = target.relays()
   {
-    if @may_be_releasing and not closing.is_empty() { @switcher.settle() }
+    if not @releasing.is_empty() and not closing.is_empty() { @switcher.settle() }
     @switcher.move_to(target, has_just_answered: true)
     if not is_there {
-      @may_be_releasing = false
+      @releasing = Set()
       @check(target.relays(), closing, wants_nothing)
     }
   } catch e {

@@ -1,7 +1,8 @@
 // Connecting and disconnecting with an answer time.
 
-import relays { Device, DeviceError, Readback, WrongRelays }
+import relays { Device, DeviceError, Interrupted, Readback, WrongRelays }
 import system { FakeDisk }
+import tasks
 import ./bench { at }
 import ./readback_bench { close, counts, matrix, open, path, question, settle_time, start }
 
@@ -129,4 +130,29 @@ test "a relay that's unexpectedly found open settles before connect closes anoth
   began = Clock.monotonic()
   switcher.connect([path(2, 1)])
   expect not Device.has_joined_sources and Clock.monotonic() - began == settle_time * 2
+}
+
+test "it also settles before a disconnect of it returns, and holds up no other" {
+  var switcher = start(command_time: 0s)
+  Device.link_time = 0s
+  switcher.connect([path(1, 1)])
+  Device.reset()
+  began = Clock.monotonic()
+  if each(false, true) { switcher.disconnect([path(2, 2)]) }
+  expect Clock.monotonic() == began
+
+  switcher.disconnect([path(1, 1)])
+  expect Clock.monotonic() - began == settle_time
+
+  switcher.disconnect([path(1, 1)])
+  expect Clock.monotonic() - began == settle_time and Device.commands == [:close(at(1, 1))]
+}
+
+test "a disconnect that runs out of time in that wait leaves the connections unknown" {
+  var switcher = start(command_time: 0s)
+  Device.link_time = 0s
+  switcher.connect([path(1, 1)])
+  Device.reset()
+  expect tasks.limit_waits(10ms, () => switcher.disconnect([path(1, 1)])) fails Interrupted {}
+  expect switcher.connections() is none
 }
