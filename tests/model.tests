@@ -1,6 +1,6 @@
 // Runs generated scripts on a Switcher and on a plain model of the spec, and compares them.
 
-import relays { Connection, Device, FakeMatrix, Relay, Switcher }
+import relays { Connection, ConnectionsUnknown, Device, FakeMatrix, Refusal, Relay, Switcher }
 import sim
 import system { FakeDisk }
 import ./bench { at, link, settle_time, start }
@@ -12,11 +12,19 @@ type Row = psu | siggen | load
 type Column = dut | scope | meter
 type Paths = List<(Row, Column)> where it.size <= 4
 type Way = directly | by_commit | then_roll_back
-type Action = ask(Paths, Way) | restart | power_cut
+type Action = ask(Paths, Way) | connect(Paths) | disconnect(Paths) | restart | power_cut
 type Script = List<Action> where it.size <= 12
 
 // `is_fresh` is true until a run's first switch, which opens whatever the last run left closed.
 type Model { closed: Set<Relay> = Set(), is_fresh: Bool = true, closures: List<Relay> = [] }
+
+fn relays_of(paths: Paths) -> Set<Relay> {
+  Set.of(paths.map(((row, column)) => at(Int(row) + 1, Int(column) + 1)))
+}
+
+fn connections_of(paths: Paths) -> List<Connection> {
+  paths.map(((row, column)) => link(row.name, column.name))
+}
 
 fn Model.go_to(edit self, wanted: Set<Relay>) {
   @closures.append(wanted.difference(@closed).keys())
@@ -28,7 +36,7 @@ fn Model.ask(edit self, paths: Paths, way: Way) -> Bool {
   if paths.any(a => paths.any(b => a.1 == b.1 and a.0 != b.0)) { return false }
   if @is_fresh { (@closed, @is_fresh) = (Set(), false) }
 
-  wanted = Set.of(paths.map(((row, column)) => at(Int(row) + 1, Int(column) + 1)))
+  wanted = relays_of(paths)
   before = copy @closed
   if way is :then_roll_back {
     @go_to(before.intersection(wanted))
@@ -40,8 +48,26 @@ fn Model.ask(edit self, paths: Paths, way: Way) -> Bool {
   true
 }
 
+fn Model.connect(edit self, paths: Paths) -> Bool {
+  all = @closed.union(relays_of(paths))
+  if @is_fresh and not paths.is_empty() { return false }
+  if all.any(a => all.any(b => a.column == b.column and a != b)) { return false }
+
+  @go_to(all)
+  true
+}
+
+fn connect(edit switcher: Switcher, paths: Paths) -> Bool {
+  switcher.connect(connections_of(paths)) catch error {
+    expect error is ConnectionsUnknown(_) | Refusal(:two_sources(_, _))
+    return false
+  }
+
+  true
+}
+
 fn ask(edit switcher: Switcher, paths: Paths, way: Way) -> Bool {
-  wanted: List<Connection> = paths.map(((row, column)) => link(row.name, column.name))
+  wanted = connections_of(paths)
   {
     match way {
       :directly => switcher.switch_to(wanted)
@@ -60,6 +86,11 @@ test "the relays and their counts agree with a model" (script: Script) {
   for action in script {
     match action {
       :ask(paths, way) => expect ask(edit switcher, paths, way) == model.ask(paths, way)
+      :connect(paths) => expect connect(edit switcher, paths) == model.connect(paths)
+      :disconnect(paths) => {
+        switcher.disconnect(connections_of(paths))
+        model.go_to(model.closed.difference(relays_of(paths)))
+      }
       :restart | :power_cut => {
         _ = take switcher
         if action is :power_cut { Disk.restart(Sim.below(9)) }

@@ -2,7 +2,7 @@
 // or die and people meddle with the matrix.
 
 import relays {
-  Connection, Device, DeviceError, Line, Readback, ReadbackSwitcher, Relay, WrongRelays,
+  Connection, Device, DeviceError, Line, Readback, ReadbackSwitcher, Refusal, Relay, WrongRelays,
 }
 import system { FakeDisk }
 import ./bench { at }
@@ -13,11 +13,12 @@ with Fs, Disk, FileInfo, FileControl = FakeDisk.new()
 
 type Number = Int where 1 <= it <= 2
 type Paths = [Number?; 2]  // Each column's row.
-type Way = directly | by_commit | then_roll_back
+type Way = directly | by_commit | then_roll_back | by_connect | by_disconnect
 type Mishap = weld(Number, Number) | die(Number, Number) | close_by_hand(Number, Number) | reset
 
 type Action =
   | ask(Paths, Way)
+  | clear_column(Number)
   | take_reading
   | restart
   | suffer(Mishap)
@@ -25,7 +26,7 @@ type Action =
   | set_silent(Bool)
 
 type Script = List<Action> where it.size <= 16
-type Outcome = done | unanswered | wrong(Set<Relay>, Set<Relay>)
+type Outcome = done | refused | unanswered | wrong(Set<Relay>, Set<Relay>)
 
 // `closed` and `lines` start each call as the matrix's own.
 type Model { closed: Set<Relay> = Set(), lines: List<Line> = [], closures: List<Relay> = [] }
@@ -67,7 +68,11 @@ fn Model.open_unwanted(edit self, wanted: Set<Relay>) -> Outcome {
 
 fn Model.switch_to(edit self, wanted: Set<Relay>) -> Outcome {
   outcome = @open_unwanted(wanted)
-  if outcome != :done or @closed == wanted { return outcome }
+  if outcome != :done { outcome } else { @close_the_rest(wanted) }
+}
+
+fn Model.close_the_rest(edit self, wanted: Set<Relay>) -> Outcome {
+  if @closed == wanted { return :done }
 
   for relay in wanted.difference(@closed) {
     @lines.push(:command(:close(relay)))
@@ -80,8 +85,31 @@ fn Model.switch_to(edit self, wanted: Set<Relay>) -> Outcome {
   @check(wanted)
 }
 
+fn Model.connect(edit self, given: Set<Relay>) -> Outcome {
+  @lines.push(question)
+  if Device.is_silent { return :unanswered }
+
+  all = @closed.union(given)
+  has_two_sources = all.any(a => all.any(b => a.column == b.column and a != b))
+  if has_two_sources and not given.is_empty() { :refused } else { @close_the_rest(all) }
+}
+
+fn Model.disconnect(edit self, given: Set<Relay>) -> Outcome {
+  @lines.push(question)
+  if Device.is_silent { return :unanswered }
+
+  others = @closed.difference(given)
+  if others == @closed { return :done }
+
+  for relay in @closed.intersection(given) { @lines.push(:command(:open(relay))) }
+  @closed = others.union(@closed.intersection(Device.welded))
+  @check(others)
+}
+
 fn Model.ask(edit self, wanted: Set<Relay>, way: Way) -> Outcome {
   if way is :directly { return @switch_to(wanted) }
+  if way is :by_connect { return @connect(wanted) }
+  if way is :by_disconnect { return @disconnect(wanted) }
 
   before = if is_usable(@closed) { copy @closed } else { Set<Relay>() }
   outcome = @open_unwanted(wanted)
@@ -98,8 +126,15 @@ fn ask(edit switcher: ReadbackSwitcher, wanted: [Connection], way: Way) -> Outco
       :directly => switcher.switch_to(wanted)
       :by_commit => switcher.commit(switcher.begin(wanted))
       :then_roll_back => switcher.roll_back(switcher.begin(wanted))
+      :by_connect => switcher.connect(wanted)
+      :by_disconnect => switcher.disconnect(wanted)
     }
   } catch error {
+    if error is Refusal(_) {
+      expect_to_know_the_connections(switcher)
+      return :refused
+    }
+
     expect switcher.connections() is none
     return match error {
       WrongRelays(wrong) => :wrong(Set.of(wrong.wrongly_closed), Set.of(wrong.wrongly_open))
@@ -136,18 +171,24 @@ fn suffer(mishap: Mishap) {
   }
 }
 
+fn expect_to_agree(edit switcher: ReadbackSwitcher, edit model: Model, wanted: [Relay], way: Way) {
+  (model.closed, model.lines, Device.lines) = (Device.closed, [], [])
+  expected = model.ask(Set.of(wanted), way)
+  expect ask(edit switcher, wanted.map(relay => path(relay.row, relay.column)), way) == expected
+  expect Device.closed == model.closed and Device.lines.size == model.lines.size
+  expect between_questions(Device.lines) == between_questions(model.lines)
+}
+
 test "what's sent, what's reported and the counts agree with a model" (script: Script) {
   var switcher = start(), model = Model {}
   for action in script {
     match action {
       :ask(paths, way) => {
         wanted = [1, 2].filter_map(column => paths[column - 1].map(row => at(row, column)))
-        (model.closed, model.lines, Device.lines) = (Device.closed, [], [])
-        expected = model.ask(Set.of(wanted), way)
-        expect ask(edit switcher, wanted.map(relay => path(relay.row, relay.column)), way)
-          == expected
-        expect Device.closed == model.closed and Device.lines.size == model.lines.size
-        expect between_questions(Device.lines) == between_questions(model.lines)
+        expect_to_agree(edit switcher, edit model, wanted, way)
+      }
+      :clear_column(column) => {
+        expect_to_agree(edit switcher, edit model, [at(1, column), at(2, column)], :by_disconnect)
       }
       :take_reading => if not Device.is_silent {
         expect Set.of(switcher.take_reading()) == Device.closed
