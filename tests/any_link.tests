@@ -2,7 +2,10 @@
 // the matrix and when.
 
 import grants
-import relays { Command, Connection, Device, DeviceError, FakeMatrix, Layout, Switcher }
+import relays {
+  Command, Connection, ConnectionsUnknown, Device, DeviceError, FakeMatrix, Layout, Refusal,
+  Switcher,
+}
 import sim
 import system { FakeDisk }
 import tasks
@@ -13,7 +16,7 @@ with Fs, Disk, FileInfo, FileControl = FakeDisk.new()
 
 type Row = psu | siggen
 type Paths = [Row?; 5]  // Each column's source.
-type Call = switch_to | begin_and_commit | begin_and_roll_back
+type Call = switch_to | begin_and_commit | begin_and_roll_back | connect | disconnect
 type Few = Int where 0 <= it <= 5
 type Trouble = deadline(u8) | write_is_lost(Few) | killed_after_write(Few)
 type Action = ask(Call, Paths, Trouble?) | restart
@@ -45,6 +48,8 @@ fn ask(edit switcher: Switcher, call: Call, wanted: [Connection]) {
     :switch_to => switcher.switch_to(wanted)
     :begin_and_commit => switcher.commit(switcher.begin(wanted))
     :begin_and_roll_back => switcher.roll_back(switcher.begin(wanted))
+    :connect => switcher.connect(wanted)
+    :disconnect => switcher.disconnect(wanted)
   }
 }
 
@@ -75,11 +80,14 @@ test "whatever stopped the last switch, each open settles before a later close a
     writes_before_kill: Int? = if trouble is some(:killed_after_write(n)) { n } else { none }
     time_limit = if trouble is some(:deadline(ms)) { 1ms * ms } else { forever }
     with Device = UnevenLink { command_time, writes_before_kill } {
-      tasks.limit_waits(time_limit, () => ask(edit switcher, call, connections_of(paths))) catch _ {
-        expect trouble is not none
+      tasks.limit_waits(time_limit, () => ask(edit switcher, call, connections_of(paths))) catch e {
+        expect trouble is not none or call is :connect and e is ConnectionsUnknown(_) | Refusal(_)
         continue
       }
     }
+
+    // These have no relay of their own to wait for, and a failed call's may still be moving.
+    if call is :connect | :disconnect and connections_of(paths).is_empty() { continue }
 
     expect Device.arrivals.all(arrival => Clock.monotonic() - arrival.time >= settle_time)
   }

@@ -4,7 +4,7 @@ import relays { Command, Connection, Device, DeviceError, FakeMatrix, InUse, Int
 import sim { FaultKind }
 import system { FakeDisk }
 import tasks
-import ./bench { expect_opens_to_settle, link, settle_time, start }
+import ./bench { at, expect_opens_to_settle, link, settle_time, start }
 
 with Device = FakeMatrix(release_time: settle_time)
 with Fs, Disk, FileInfo, FileControl = FakeDisk.new()
@@ -69,6 +69,21 @@ test "no single fault in a run's first switch or a later one does harm" {
   switcher.switch_to([])
   if each(false, true) { switcher.switch_to([link("psu", "dut")]) }
   simulate(() => switcher.switch_to([link("siggen", "dut")]) catch _ {})
+  _ = take switcher
+  Disk.restart(0)
+  expect_no_harm()
+}
+
+test "no single fault in a disconnect or a connect does harm, or moves another relay" {
+  var switcher = start()
+  switcher.switch_to([link("psu", "dut"), link("load", "meter")])
+  Device.commands = []
+  simulate(() => {
+    switcher.disconnect([link("psu", "dut")]) catch _ {}
+    switcher.connect([link("siggen", "dut")]) catch _ {}
+  })
+
+  expect Device.commands.all(command => command == :open(at(1, 1)) or command == :close(at(2, 1)))
   _ = take switcher
   Disk.restart(0)
   expect_no_harm()

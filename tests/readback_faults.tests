@@ -1,7 +1,9 @@
 // The rules of reading back that have to hold whatever fails, and wherever a script is killed.
 
 import io
-import relays { Command, Connection, Device, DeviceError, InUse, Readback, ReadbackSwitcher, Relay }
+import relays {
+  Command, Connection, Device, DeviceError, InUse, Readback, ReadbackSwitcher, Refusal, Relay,
+}
 import sim
 import system { FakeDisk }
 import tasks
@@ -126,12 +128,30 @@ type Paths = [Number?; 2]  // Each column's row.
 type Few = Int where 1 <= it <= 4
 type Deadline = Int where 0 <= it <= 400
 type Trouble = deadline(Deadline) | write_is_lost(Few) | killed_after_write(Few)
-type Action = ask(Paths, Trouble?) | restart | reset
+type Call = switch_to | connect | disconnect
+type Action = ask(Call, Paths, Trouble?) | restart | reset
 type Script = List<Action> where it.size <= 10
 type Milliseconds = Int where 0 <= it <= 60
 
 fn expect_to_be_closed(wanted: [Connection]) {
   expect Device.closed == Set.of(wanted.map(one => layout().relay(one)))
+}
+
+fn ask(edit switcher: ReadbackSwitcher, call: Call, wanted: [Connection]) {
+  match call {
+    :switch_to => switcher.switch_to(wanted)
+    :connect => switcher.connect(wanted)
+    :disconnect => switcher.disconnect(wanted)
+  }
+}
+
+fn expect_to_be_done(call: Call, wanted: [Connection], before: Set<Relay>) {
+  given = Set.of(wanted.map(one => layout().relay(one)))
+  match call {
+    :switch_to => expect_to_be_closed(wanted)
+    :connect => expect Device.closed == before.union(given)
+    :disconnect => expect Device.closed == before.difference(given)
+  }
 }
 
 test "whatever stopped the last call, opens settle and no old answer is taken" (
@@ -145,20 +165,21 @@ test "whatever stopped the last call, opens settle and no old answer is taken" (
   var switcher = start(time, command_time)
   for action in script {
     match action {
-      :ask(paths, trouble) => {
+      :ask(call, paths, trouble) => {
         wanted = [1, 2].filter_map(column => paths[column - 1].map(row => path(row, column)))
         Device.writes_before_failure = if trouble is some(:write_is_lost(n)) { n - 1 } else { none }
         writes = if trouble is some(:killed_after_write(n)) { n } else { 0 }
         time_limit = if trouble is some(:deadline(ms)) { 1ms * ms } else { forever }
         delay = sim.one_of([command_time, time])
+        before = Device.closed
         with Readback = QueuedAnswers { delay }, Device = Killed { writes } {
-          tasks.limit_waits(time_limit, () => switcher.switch_to(wanted)) catch _ {
-            expect trouble is not none
+          tasks.limit_waits(time_limit, () => ask(edit switcher, call, wanted)) catch e {
+            expect trouble is not none or call is :connect and e is Refusal(_)
             continue
           }
         }
 
-        expect_to_be_closed(wanted)
+        expect_to_be_done(call, wanted, before)
       }
       :restart => {
         _ = take switcher
@@ -197,6 +218,41 @@ test "faults and crashes join no sources, and neither add nor hide a closure" {
     }
   }))
 
+  expect_no_harm()
+}
+
+test "faults and crashes in connect and disconnect never move another relay" {
+  (Device.closed, Device.close_link_time) = (Set.of([at(4, 4), at(1, 1)]), 0s)
+  simulate(() => sim.with_crashes(() => {
+    var switcher = start() catch _ { return }
+    {
+      switcher.disconnect([path(1, 1)])
+      expect not Device.closed.has(at(1, 1))
+    } catch _ {}
+
+    switcher.connect([path(2, 1)]) catch _ { return }
+    expect_to_be_closed([path(2, 1), path(4, 4)])
+  }))
+
+  expect Device.commands.all(command => command == :open(at(1, 1)) or command == :close(at(2, 1)))
+  expect_no_harm()
+}
+
+test "scripts that connect at the same time keep each other's paths, and only one gets a column" {
+  simulate(only: [], () => tasks.each_index(3, index => {
+    loop {
+      var switcher = start() catch InUse {} {
+        _ = tasks.sleep(30ms)
+        continue
+      }
+
+      switcher.connect([path(index + 1, index + 1)])
+      switcher.connect([path(index + 1, 4)]) catch :two_sources(_, _) {}
+      return
+    }
+  }))
+
+  expect Device.closed.has_all(Set.of([at(1, 1), at(2, 2), at(3, 3)])) and Device.closed.size == 4
   expect_no_harm()
 }
 
