@@ -17,6 +17,31 @@ ConnectionsUnknown is Shown {
 pub fn Switcher.connect(edit self, connections: [Connection])
     fails Refusal | ConnectionsUnknown | DeviceError | Interrupted | io.Error
     uses Device, Timer, files {
+  spec was = old self
+
+  claim before Device.send(command) {
+    command is :close(relay) and was.layout.asks_for(connections, relay) and not was.has(relay)
+  }
+
+  claim before Switcher.move_to(_, _, has_just_answered) { not has_just_answered }
+  claim if succeeds {
+    every relay: Relay {
+      @has(relay) == (was.has(relay) or @layout.asks_for(connections, relay))
+    }
+  }
+
+  claim if succeeds { (@current is none) == (was.current is none) }
+  claim if succeeds { has_settled_since_each_command() and has_lock() }
+
+  // It refuses just the lists that it has to, and then does nothing.
+  claim if was.can_connect(connections) {
+    succeeds or @current is none and (Switcher.carry_out failed _ or WearFile.check_lock failed _)
+  } else {
+    (fails Refusal or fails ConnectionsUnknown)
+      and Device.send never called
+      and identical(@current, was.current)
+  }
+
   given = layout.route(@layout, connections).relays()
   if @current is some(routing) {
     @move_to(layout.combine(@layout, routing.relays() + given))
@@ -32,6 +57,40 @@ pub fn Switcher.connect(edit self, connections: [Connection])
 // unknown. It fails as `switch_to` does.
 pub fn Switcher.disconnect(edit self, connections: [Connection])
     fails Refusal | DeviceError | Interrupted | io.Error uses Device, Timer, files {
+  spec was = old self
+
+  claim before Device.send(command) {
+    command is :open(relay)
+      and was.layout.asks_for(connections, relay)
+      and (was.has(relay) or was.current is none)
+  }
+
+  claim before Device.send(_) {
+    was.current is not none or has_waited(was.layout.command_time)
+  }
+
+  claim if succeeds {
+    every relay: Relay {
+      @has(relay) == (was.has(relay) and not @layout.asks_for(connections, relay))
+    }
+  }
+
+  // Even from an unknown state, each of them has been opened and has settled.
+  claim if succeeds and was.current is none {
+    every relay: Relay {
+      not @layout.asks_for(connections, relay) or Device.send(:open(relay)) returned _
+    }
+  }
+
+  claim if succeeds { (@current is none) == (was.current is none) }
+  claim if succeeds { has_settled_since_each_command() and has_lock() }
+  claim if @layout.has_all_names_of(connections) {
+    succeeds
+      or @current is none and (Switcher.carry_out failed _ or Switcher.wait_for_link failed _)
+  } else {
+    fails Refusal and Device.send never called and identical(@current, was.current)
+  }
+
   given = layout.relays_of(@layout, connections)
   if @current is some(routing) { return @move_to(routing.after_opening(given)) }
 
@@ -45,6 +104,44 @@ pub fn Switcher.disconnect(edit self, connections: [Connection])
 pub fn ReadbackSwitcher.connect(edit self, connections: [Connection])
     fails Refusal | WrongRelays | DeviceError | Interrupted | io.Error
     uses Device, Readback, Timer, files, tasks {
+  spec matrix = old @switcher.layout
+
+  claim before Device.send(command) {
+    command is :close(relay) and matrix.asks_for(connections, relay)
+  }
+
+  // No relay closes until the matrix has said that its column is free, and no other has two rows.
+  claim before Device.send(command) {
+    command is :close(relay)
+      and last Readback.ask returned :closed(relays)
+      and layout.has_one_row_per_column(relays)
+      and every other in relays { other.column != relay.column }
+  }
+
+  // The last answer came once the relays had settled, and it's the first one with these added.
+  claim if succeeds {
+    has_settled_since_each_command() and has_asked_since_each_command()
+  }
+
+  claim before Readback.ask() { has_settled_since_each_command() }
+  claim before ReadbackSwitcher.start_from(_, first) { is_first_answer(first) }
+  claim if succeeds {
+    any ReadbackSwitcher.start_from(_, first) returned _ {
+      last Readback.ask returned :closed(relays) and every relay: Relay {
+        relays.has(relay) == (first.has(relay) or matrix.asks_for(connections, relay))
+      }
+    }
+  }
+
+  claim if succeeds { @goes_by_the_last_answer() }
+  claim if not matrix.allows(connections) { fails Refusal and Readback.ask never called }
+  claim if fails Refusal and matrix.allows(connections) {
+    last Readback.ask returned :closed(relays)
+      and not layout.has_one_row_per_column(relays + layout.route(matrix, connections).relays())
+  }
+
+  claim if fails Refusal { Device.send never called } else { succeeds or @has_forgotten() }
+
   given = layout.route(@switcher.layout, connections).relays()
   closed = @ask()
   @start_from(closed)
@@ -52,6 +149,10 @@ pub fn ReadbackSwitcher.connect(edit self, connections: [Connection])
 
   closing = Set.of(given).difference(Set.of(closed)).keys()
   settles_first = not closing.is_empty() and not @releasing.is_empty()
+  prove every relay: Relay {
+    closing.has(relay) == (not closed.has(relay) and matrix.asks_for(connections, relay))
+  }
+
   @move_just(closed, opening: [], closing: closing, settles_first: settles_first)
 }
 
@@ -60,6 +161,37 @@ pub fn ReadbackSwitcher.connect(edit self, connections: [Connection])
 pub fn ReadbackSwitcher.disconnect(edit self, connections: [Connection])
     fails Refusal | WrongRelays | DeviceError | Interrupted | io.Error
     uses Device, Readback, Timer, files, tasks {
+  spec matrix = old @switcher.layout
+
+  claim before Device.send(command) {
+    command is :open(relay)
+      and matrix.asks_for(connections, relay)
+      and last Readback.ask returned :closed(relays)
+      and relays.has(relay)
+  }
+
+  // The last answer came once the relays had settled, and it's the first one without these.
+  claim if succeeds {
+    has_settled_since_each_command() and has_asked_since_each_command()
+  }
+
+  claim before Readback.ask() { has_settled_since_each_command() }
+  claim before ReadbackSwitcher.start_from(_, first) { is_first_answer(first) }
+  claim if succeeds {
+    any ReadbackSwitcher.start_from(_, first) returned _ {
+      last Readback.ask returned :closed(relays) and every relay: Relay {
+        relays.has(relay) == (first.has(relay) and not matrix.asks_for(connections, relay))
+      }
+    }
+  }
+
+  claim if succeeds { @goes_by_the_last_answer() }
+  claim if matrix.has_all_names_of(connections) {
+    succeeds or @has_forgotten()
+  } else {
+    fails Refusal and Readback.ask never called and Device.send never called
+  }
+
   given = layout.relays_of(@switcher.layout, connections)
   closed = @ask()
   @start_from(closed)
@@ -67,6 +199,10 @@ pub fn ReadbackSwitcher.disconnect(edit self, connections: [Connection])
 
   // A relay that was unexpectedly found open needs no command, but it may still conduct.
   settles_first = opening.is_empty() and given.any(relay => @releasing.has(relay))
+  prove every relay: Relay {
+    opening.has(relay) == (closed.has(relay) and matrix.asks_for(connections, relay))
+  }
+
   @move_just(closed, opening, closing: [], settles_first: settles_first)
 }
 
@@ -80,10 +216,51 @@ fn ReadbackSwitcher.move_just(
   closing: [Relay],
   settles_first: Bool,
 ) {
+  // Nothing closes onto a column that's taken, or that another of these takes.
+  proved require closing.all_distinct(relay => relay.column)
+  proved require every relay in closing {
+    every other in closed { other.column != relay.column }
+  }
+
+  claim before Device.send(command) {
+    Readback.ask never called
+      and (command is :open(a) and opening.has(a) or command is :close(b) and closing.has(b))
+  }
+
+  claim if succeeds {
+    has_settled_since_each_command() and has_asked_since_each_command()
+  }
+
+  claim before Readback.ask() { has_settled_since_each_command() }
+
+  spec moves_nothing = opening.is_empty() and closing.is_empty()
+
+  claim if moves_nothing { Readback.ask never called }
+  claim if succeeds and moves_nothing { @switcher.goes_by(closed) }
+  claim if succeeds and not moves_nothing { @goes_by_the_last_answer() }
+  claim if succeeds and not moves_nothing {
+    last Readback.ask returned :closed(relays) and every relay: Relay {
+      relays.has(relay) == (closed.has(relay) and not opening.has(relay) or closing.has(relay))
+    }
+  }
+
+  claim if fails { @has_forgotten() }
+  claim counts_each_real_close(old @switcher.wear_file, @switcher.wear_file)
+  claim before ReadbackSwitcher.check(_, _, just_closed, _) { just_closed == closing }
+
   expected = Set.of(closed).difference(Set.of(opening)).keys() + closing
   steps = plan.open_then_close(opening, closing)
+  prove steps.is_empty() == moves_nothing
+  prove every relay: Relay {
+    expected.has(relay) == (closed.has(relay) and not opening.has(relay) or closing.has(relay))
+  }
+
   @should_be_closed = expected
   @switcher.current = none
+
+  // The history starts again, as if those relays had just been closed.
+  proof history.a_dead_column_can_close(closed, opening, closing)
+  @switcher.taken = proof_only(history.leading_to(closed))
   {
     if settles_first { @switcher.settle() }
     @switcher.carry_out(steps, has_just_answered: true)
@@ -95,4 +272,33 @@ fn ReadbackSwitcher.move_just(
   }
 
   @switcher.go_by(layout.routing_of(@switcher.layout, expected))
+  prove @switcher.goes_by(expected)
+  prove moves_nothing or has_listed_just(expected)
+}
+
+spec fn Switcher.can_connect(self, connections: [Connection]) -> Bool {
+  connections.is_empty()
+    or @current is not none and @layout.allows(connections) and every a: Relay {
+      every b: Relay {
+        if @has(a) and @layout.asks_for(connections, b) and a.column == b.column { a == b }
+      }
+    }
+}
+
+spec fn is_first_answer(first: [Relay]) -> Bool {
+  Device.send never called and last Readback.ask returned :closed(relays) and relays == first
+}
+
+spec fn ReadbackSwitcher.goes_by_the_last_answer(self) -> Bool {
+  last Readback.ask returned :closed(relays) and @switcher.goes_by(relays)
+}
+
+// The connections are these relays, or unknown if they have two rows on a column or one is outside
+// the layout.
+spec fn Switcher.goes_by(self, closed: [Relay]) -> Bool {
+  if @current is some(routing) {
+    every relay: Relay { routing.has(relay) == closed.has(relay) }
+  } else {
+    not @layout.can_keep(closed)
+  }
 }

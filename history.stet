@@ -69,6 +69,35 @@ pub proof fn a_plan_settles(history: [Step], current: Routing?, wanted: Routing)
   }
 }
 
+// A history that leaves just these relays closed, even if they have two rows on a column.
+pub spec fn leading_to(closed: [Relay]) -> [Step] {
+  [:send(:open_all), :settle] + closed.map(relay => Step.send(:close(relay))) + [:settle]
+}
+
+pub proof fn a_dead_column_can_close(closed: [Relay], opening: [Relay], closing: [Relay]) {
+  require closing.all_distinct(relay => relay.column)
+  require every relay in closing {
+    every other in closed { other.column != relay.column }
+  }
+
+  spec history = leading_to(closed)
+  spec steps = plan.open_then_close(opening, closing)
+
+  claim can_follow(history, steps)
+
+  prove every start: List<Relay> {
+    every done, step in steps {
+      every other: Relay {
+        if step is :send(:close(relay)) and other.column == relay.column {
+          not may_conduct(start, history + steps, history.size + done, other)
+        }
+      }
+    }
+  } by {
+    proved.why_it_conducts(start, history + steps, history.size + done, other)
+  }
+}
+
 // The relays to start a plan's proof from. If they aren't known, only `relay` matters.
 spec fn closed_before(current: Routing?, relay: Relay, has_relay: Bool) -> [Relay] {
   if current is some(routing) { routing.relays() } else if has_relay { [relay] } else { [] }

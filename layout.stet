@@ -173,8 +173,21 @@ pub fn route(layout: Layout, connections: [Connection]) -> Routing fails Refusal
 
 // Lists each connection's relay once. Unlike `route`, it allows several rows on a column.
 pub fn relays_of(layout: Layout, connections: [Connection]) -> List<Relay> fails Refusal {
+  claim succeeds == layout.has_all_names_of(connections)
+  claim if succeeds {
+    every relay: Relay { result.has(relay) == layout.asks_for(connections, relay) }
+  }
+
   var relays = Set<Relay>()
-  for connection in connections { relays.add(layout.relay(connection)) }
+  for done, connection in connections {
+    invariant layout.has_all_names_of(connections[..done])
+    invariant every relay: Relay {
+      relays.has(relay) == layout.asks_for(connections[..done], relay)
+    }
+
+    relays.add(layout.relay(connection))
+  }
+
   relays.keys()
 }
 
@@ -201,6 +214,11 @@ pub fn routing_of(layout: Layout, closed: [Relay]) -> Routing? {
 
 // Returns what's connected when all of these relays are closed, unless two rows are on a column.
 pub fn combine(layout: Layout, relays: [Relay]) -> Routing fails Refusal {
+  claim succeeds == has_one_row_per_column(relays)
+  claim if succeeds {
+    every relay: Relay { result.has(relay) == relays.has(relay) }
+  }
+
   var routing = Routing()
   for relay in relays {
     if routing.source_of(relay.column) is some(row) and row != relay.row {
@@ -237,6 +255,16 @@ pub spec fn Layout.asks_for(self, connections: [Connection], relay: Relay) -> Bo
 
 pub spec fn Layout.has_names_of(self, connection: Connection) -> Bool {
   @rows.has(connection.row) and @columns.has(connection.column)
+}
+
+pub spec fn Layout.has_all_names_of(self, connections: [Connection]) -> Bool {
+  every connection in connections { @has_names_of(connection) }
+}
+
+pub spec fn has_one_row_per_column(relays: [Relay]) -> Bool {
+  every a in relays {
+    every b in relays { a.column != b.column or a.row == b.row }
+  }
 }
 
 pub spec fn Layout.allows(self, connections: [Connection]) -> Bool {

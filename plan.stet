@@ -22,6 +22,8 @@ pub fn open_then_close(opening: [Relay], closing: [Relay]) -> List<Step> {
 // Opens these relays when it isn't known which are closed. A killed script or a failed write may
 // have cut a line short, and the first command would be lost on the end of it. So that's repeated.
 pub fn open_blindly(relays: [Relay]) -> List<Step> {
+  claim every relay in relays { result.has(:send(:open(relay))) }
+
   open_then_close(relays.first_items(1) + relays, [])
 }
 

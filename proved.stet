@@ -159,7 +159,7 @@ proof fn why_it_is_closed(start: [Relay], steps: [Step], done: Int, relay: Relay
   if done > 0 { why_it_is_closed(start, steps, done - 1, relay) }
 }
 
-proof fn why_it_conducts(start: [Relay], steps: [Step], done: Int, relay: Relay) {
+pub proof fn why_it_conducts(start: [Relay], steps: [Step], done: Int, relay: Relay) {
   require 0 <= done <= steps.size
 
   claim if may_conduct(start, steps, done, relay)

@@ -159,6 +159,15 @@ fn Switcher.carry_out(edit self, steps: [Step], has_just_answered: Bool) {
 
   claim before Switcher.settle(_) { steps.get(steps_taken()) == :settle }
   claim if succeeds { steps_taken() == steps.size and all_went_well() }
+  claim if succeeds {
+    every step in steps {
+      if step is :send(command) { Device.send(command) returned _ }
+    }
+  }
+
+  claim if succeeds and (steps.is_empty() or steps.last() == :settle) {
+    has_settled_since_each_command()
+  }
 
   // Each command has had time to arrive before another is written, a wait to settle starts or the
   // switch succeeds. So however a switch ends, it leaves at most one command on the link.
@@ -277,6 +286,10 @@ spec fn has_waited(time: Duration) -> Bool { time == 0s or Timer.sleep(time) ret
 
 spec fn link_is_clear(command_time: Duration) -> Bool {
   after Device.send(_) returned _ { has_waited(command_time) }
+}
+
+spec fn has_settled_since_each_command() -> Bool {
+  after Device.send(_) returned _ { Switcher.settle returned _ }
 }
 
 spec fn all_went_well() -> Bool {

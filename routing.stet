@@ -49,6 +49,8 @@ pub fn Routing.shared_with(self, other: Routing) -> Routing {
 
 // Returns what's left when these relays are opened.
 pub fn Routing.after_opening(self, relays: [Relay]) -> Routing {
+  claim every relay: Relay { result.has(relay) == (@has(relay) and not relays.has(relay)) }
+
   opened = Set.of(relays)
   Routing {
     row_by_column: @row_by_column.filter((column, row) => not opened.has(Relay { row, column })),
