@@ -1,17 +1,20 @@
-// Lists the closed relays of a 4 x 4 matrix, or makes the connections that it's given, such as
-// r1:c2.
+// Lists the closed relays of a 4 x 4 matrix, or makes or breaks the connections that it's given,
+// such as r1:c2.
 
 import file_changes
 import grants
 import io
 import relays { Connection, Device, Layout, Readback, ReadbackFile, ReadbackSwitcher }
 
-const usage = "usage: readback DEVICE WEAR_FOLDER (look | switch [ROW:COLUMN ...])"
+const usage =
+  "usage: readback DEVICE WEAR_FOLDER (look | (switch | connect | disconnect) [ROW:COLUMN ...])"
+
+type Verb = look | switch | connect | disconnect
 
 fn main() -> u8 {
   args = Env.args()
-  [device_name, wear_folder, verb, ..] = args else return io.report(2, usage)
-  if verb != "look" and verb != "switch" { return io.report(2, usage) }
+  [device_name, wear_folder, word, ..] = args else return io.report(2, usage)
+  verb = Verb.from_name("{word}") else return io.report(2, usage)
 
   var wanted = List<Connection>()
   for arg in args[3..] {
@@ -30,12 +33,15 @@ fn main() -> u8 {
   device: Path = "{device_name}"
   input = io.open(device)
   with Device, Readback = ReadbackFile(file_changes.create(device), input) {
-    if verb == "look" {
-      for relay in switcher.take_reading() { Console.print("{relay.row}!{relay.column}") }
-      return 0
+    match verb {
+      :look => {
+        for relay in switcher.take_reading() { Console.print("{relay.row}!{relay.column}") }
+        return 0
+      }
+      :switch => switcher.switch_to(wanted)
+      :connect => switcher.connect(wanted)
+      :disconnect => switcher.disconnect(wanted)
     }
-
-    switcher.switch_to(wanted)
   }
 
   for wear in switcher.wear() {

@@ -98,6 +98,12 @@ with tempfile.TemporaryDirectory() as folder:
     expect(run("look"), 0, [QUESTION], "1!1\n2!1\n")
     expect(run("switch", "r1:c1"), 0, [QUESTION, OPEN_ALL, QUESTION, "ROUT:CLOS (@1!1)", QUESTION])
 
+    closed = {"1!1"}
+    expect(run("connect", "r2:c2"), 0, [QUESTION, "ROUT:CLOS (@2!2)", QUESTION], "r2 to c2: 1 clos")
+    expect(run("connect", "r2:c1"), 1, [QUESTION], "r1 and r2 can't both be connected to c1")
+    expect(run("disconnect", "r2:c2", "r3:c2"), 0, [QUESTION, "ROUT:OPEN (@2!2)", QUESTION])
+    assert closed == {"1!1"}
+
     for bad in [b"", b"ERROR\n", b"(@)"]:
         reply = lambda: os.write(matrix, bad)
         expect(run("switch", "r2:c1", on_question=reply), 1, [QUESTION], "no answer from")
@@ -107,6 +113,7 @@ with tempfile.TemporaryDirectory() as folder:
     relays = [f"{row}!{column}" for column in range(1, 101) for row in range(1, 101)]
     closed = set(relays)
     expect(run("look"), 0, [QUESTION], "\n".join(relays))
+    expect(run("disconnect", "r2:c2"), 0, [QUESTION, "ROUT:OPEN (@2!2)", QUESTION])
 
     unplugged = f"{folder}/unplugged"
     gone = subprocess.run([demo, unplugged, f"{folder}/wear", "look"], capture_output=True)
