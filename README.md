@@ -24,7 +24,16 @@ fn start() -> ReadbackSwitcher {
 fn test_board(edit switcher: ReadbackSwitcher) {
   switcher.switch_to([Connection { row: "supply", column: "board" }])
   switcher.switch_to([Connection { row: "generator", column: "board" }])
+  look_at_the_signal(edit switcher)
   switcher.switch_to([])
+}
+
+// It doesn't need to know what else is connected.
+fn look_at_the_signal(edit switcher: ReadbackSwitcher) {
+  probe = [Connection { row: "generator", column: "scope" }]
+  switcher.connect(probe)
+  Console.print("the scope is on the generator")
+  switcher.disconnect(probe)
 }
 
 fn main() {
@@ -49,6 +58,8 @@ Give each matrix one wear folder, and name it by its full path in all of its scr
 | Call | What it does |
 |-|-|
 | `switch_to(wanted)` | Makes these connections and no others, and returns once they've settled. |
+| `connect(connections)` | Makes these connections, and leaves the others. It opens nothing, and returns once they've settled. |
+| `disconnect(connections)` | Breaks these connections, and leaves the others. It closes nothing, and returns once they've settled. It may name several rows of one column. |
 | `plan(wanted)` | Returns the writes that `switch_to` would make, and the waits for them to settle. |
 | `begin(wanted)` | Only breaks the old paths, so that you can set up instruments while they're dead. Its Transaction can't be dropped. |
 | `commit(transaction)`, `roll_back(transaction)` | Makes the new paths, or the old ones again. |
@@ -57,6 +68,10 @@ Give each matrix one wear folder, and name it by its full path in all of its scr
 | `wear()`, `wear_of(connection)` | Returns the counts of every relay, or of one. |
 | `near_rated_life(percent = 90)` | Lists the relays that have used that much of their life, most worn first. |
 | `record_replacement(connection)` | Sets a relay's counts to zero, when a new one has been put in. |
+
+**`connect` never replaces a connection.** If another row has one of its columns, it's refused with `two_sources`, so disconnect that row first. Both calls may be used during a transaction, whose commit or rollback still leaves just its own set.
+
+**With no answer time, switch before you connect.** A new script doesn't know what's closed, and nor does one whose call has failed, so `connect` fails with `ConnectionsUnknown` then. `disconnect` still works. It opens every relay that it's given, and sends the first open twice in case a line was cut short. The connections stay unknown.
 
 **The device** gets the lines `ROUT:OPEN:ALL`, `ROUT:OPEN (@1!2)` and `ROUT:CLOS (@1!2)`, where 1 is the row and 2 the column. For another protocol, provide the port `Device` yourself, with a blocking write. With no answer time, a script's first switch begins by opening every relay, and so does the next one after a failure. A matrix that's reset or switched by hand isn't noticed then, so open a new Switcher after that.
 
@@ -85,15 +100,17 @@ A switch, or either half of a transaction, goes like this:
 
 If step 2 or 3 finds anything unexpected, the call sends nothing more. It fails with `WrongRelays`, which lists the `wrongly_closed` and the `wrongly_open`. A request that includes a welded relay can still succeed.
 
-If an answer is late or can't be understood, the call fails with a `DeviceError`. It sends nothing more, except that a request for no connections still opens every relay.
+`connect` and `disconnect` ask first too, even in a new script, and the others that they leave are those in that answer. They ask again if they moved a relay, and fail with `WrongRelays` in the same way. They never open everything. While any column has two rows, `connect` is refused unless its list is empty, and `disconnect` can take a row off.
 
-The first question after a restart or a failure waits for relays to settle and for any old answer to come, which is then thrown away. That takes the answer time, or a command time and a settle time if that's longer. A relay that's unexpectedly found open gets the settle time before any close. Otherwise a call goes on as soon as an answer is in.
+If an answer is late or can't be understood, the call fails with a `DeviceError`. It sends nothing more, except that a switch to no connections still opens every relay.
 
-`connections()` and `plan` go by the latest reading or switch, and a rollback by its transaction's first answer. An answer that calls for opening everything counts as unknown.
+The first question after a restart or a failure waits for relays to settle and for any old answer to come, which is then thrown away. That takes the answer time, or a command time and a settle time if that's longer. A relay that's unexpectedly found open gets the settle time before any close, and before a `disconnect` of it returns. Otherwise a call goes on as soon as an answer is in.
+
+`connections()` and `plan` go by the latest answer, and a rollback by its transaction's first answer. An answer that calls for opening everything counts as unknown.
 
 For another protocol, provide the port `Readback` as well as `Device`. readback.stet says what its three operations have to do.
 
-**Its limits:** closures by hand aren't counted. A matrix that only repeats what it was told can't show a weld, or a dead relay. If a write failed just before its newline, the matrix still obeys it when the next call ends that line, even if that's a reading.
+**Its limits:** closures by hand aren't counted. A matrix that only repeats what it was told can't show a weld, or a dead relay. If a write failed just before its newline, the matrix still obeys it when the next call ends that line, even if that's a reading, a `connect` or a `disconnect`.
 
 ## Testing your script
 `FakeMatrix` records the commands in order, and notices if two sources are ever joined. It also answers, and its `lines` have the questions among the commands. It's in relays.fakes, which has ways to make it fail, such as `welded`, `dead` and `is_silent`. Give it a `link_time` to put it behind a link that takes that long for each command, and `arrivals` says when each one gets there. The worst case is a quick close after a slow open, so with `close_link_time: 0s`, even one moved relay shows a Switcher's command time that's too short. This tests the script above:
@@ -137,7 +154,7 @@ These hold for a matrix and a request of any size.
 
 **Switching with no answer time**
 - From one call to the next, a Switcher is never wrong about which relays its commands have left closed. After a failure that may have moved one, it doesn't claim to know. So the rules about plans hold across any mix of switches, transactions and failures.
-- A switch takes its plan's steps in order, and sends nothing after a failed write or a wait that was cut short. Nothing else in the package sends a command.
+- A switch takes its plan's steps in order, and sends nothing after a failed write or a wait that was cut short. Nothing else in the package sends a command, apart from `connect` and `disconnect`, which take their steps in the same way.
 - After each write, a switch waits a whole command time before it writes again, starts to settle or succeeds. After a failure or a restart, it waits one before its first write too. A wait to settle lasts the settle time.
 - It waits for nothing else, and with a command time of zero, it only waits to settle.
 - A `switch_to` that succeeds leaves just the connections that it was asked for, going by the names' places in the layout. `connections()` lists just those.
@@ -154,6 +171,14 @@ These hold for a matrix and a request of any size.
 - After such a failure or a restart, the wait for the matrix to be at rest comes before the input is thrown away. That comes before every question.
 - A reading lists just the relays in its answer, and sends no command and changes no count. The connections are then those relays, or unknown if they call for opening everything.
 
+**Connecting and disconnecting**
+- `connect` only sends closes, and `disconnect` only opens, and only for the relays that it was given. A relay that's known to be as asked gets no command.
+- Neither succeeds until it has waited to settle after its last command.
+- With no answer time, success leaves the connections that were known to be there, with the given ones added or taken away. If they weren't known, `disconnect` has sent an open for each, and they're still unknown.
+- With an answer time, either only succeeds if the matrix's last answer is its first with just the given ones added or taken away. That answer came after the last command had settled.
+- `connect` only closes a relay on a column that's known to be free. With an answer time, the matrix has said so during that call, and that no column has two rows.
+- `disconnect` is refused just for an unknown name. `connect` is only refused for an unknown name, two rows on a column, or unknown connections with no answer time. A refusal sends no command, and after any other failure the connections are unknown.
+
 **Wear**
 - A relay's count in memory goes up by one for each close that the device accepts, and `unconfirmed` does for each that fails. With an answer time, that closure is taken back just when the answer after it shows the relay open. Only `record_replacement` changes them otherwise, and only for its own relay.
 - A close is saved as unconfirmed before it's sent. A save that succeeds has given the disk, and synced, bytes that read back as just the counts in memory. That's so for counts of any size.
@@ -165,9 +190,10 @@ The proofs stop at the ports `Device` and `Readback`, and at the calls that read
 
 ## What's only tested
 - The lines that `DeviceFile` and `ReadbackFile` write, how answers are read and thrown away, and `FakeMatrix`. Both files are also tried on a pseudo-terminal.
-- With an answer time: that a switch succeeds on a working matrix, which lines it sends, what `WrongRelays` lists, and what happens with no answer. Those are compared with a model.
+- With an answer time: that a switch, `connect` or `disconnect` succeeds on a working matrix, which lines it sends, what `WrongRelays` lists, and what happens with no answer. Those are compared with a model.
 - That a ReadbackSwitcher's `connections()`, `plan` and calls about wear answer as a Switcher's do.
-- That a late answer is refused, that an old one is never taken, and that a relay which is found open settles before a close.
+- That a late answer is refused, that an old one is never taken, and that a relay which is found open settles before a close, or before a `disconnect` of it returns.
+- That a `disconnect` from an unknown state gets past a line that was cut short.
 - That those waits make each open arrive a settle time before any later close, and how long a whole call takes. That's tested on simulated links of uneven speed, with deadlines, failed writes and kills.
 - That records are appended to the file that was saved, that the disk holds what it was given, and so that counts survive a crash. That's tested with simulated disk faults, crashes, torn or garbled writes and power cuts, and with real kills.
 - That after a deadline or one disk fault, a restart has just the counts that the script had.

@@ -75,8 +75,8 @@ pub fn ReadbackSwitcher.take_reading(edit self) -> List<Relay>
   in_order(closed)
 }
 
-// Goes by the latest reading or switch, and asks nothing. It returns none before the first, after a
-// failure, and if the matrix had two rows on a column or a relay outside the layout.
+// Goes by the latest answer, and asks nothing. It returns none before the first, after a failure,
+// and if the matrix had two rows on a column or a relay outside the layout.
 pub fn ReadbackSwitcher.connections(self) -> List<Connection>? { @switcher.connections() }
 
 // Returns the writes that `switch_to` would make if nothing has moved since the latest answer.
