@@ -180,7 +180,6 @@ pub fn relays_of(layout: Layout, connections: [Connection]) -> List<Relay> fails
 
   var relays = Set<Relay>()
   for done, connection in connections {
-    invariant layout.has_all_names_of(connections[..done])
     invariant every relay: Relay {
       relays.has(relay) == layout.asks_for(connections[..done], relay)
     }
