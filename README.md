@@ -167,7 +167,7 @@ These hold for a matrix and a request of any size.
 - A switch only closes wanted relays, and only once the matrix has said, during that call and since its last open, that every unwanted relay is open. `begin` closes nothing, and a commit or a rollback is a switch.
 - A switch only succeeds if the matrix's last answer came after its last command, and is exactly what was asked for. `begin` only does if that answer has nothing unwanted.
 - A rollback asks for what its transaction's first answer showed, or for nothing if that called for opening everything.
-- A refused request asks and sends nothing. After any other failed switch, `begin` or reading, the connections are unknown.
+- A refused switch or `begin` asks and sends nothing. After any other failed switch, `begin` or reading, the connections are unknown.
 - After such a failure or a restart, the wait for the matrix to be at rest comes before the input is thrown away. That comes before every question.
 - A reading lists just the relays in its answer, and sends no command and changes no count. The connections are then those relays, or unknown if they call for opening everything.
 

@@ -187,7 +187,7 @@ pub fn ReadbackSwitcher.disconnect(edit self, connections: [Connection])
 
   claim if succeeds { @goes_by_the_last_answer() }
   claim if matrix.has_all_names_of(connections) {
-    succeeds or @has_forgotten()
+    succeeds or not fails Refusal and @has_forgotten()
   } else {
     fails Refusal and Readback.ask never called and Device.send never called
   }
