@@ -144,62 +144,63 @@ test "the generator stays off the board if the supply's relay is welded" {
 ```
 
 ## What's proved
-These hold for a matrix and a request of any size.
+These hold for a matrix and a request of any size. The proofs stop at the ports `Device` and `Readback`, and at the calls that read and write the wear file.
 
 **Plans**
 - In every plan, each open comes before each close, with a wait to settle between them.
-- No step of a plan joins two sources on a column, even if an opened relay conducts until that wait is over, and whatever an earlier script left closed.
+- No step of a plan joins two sources on a column, whatever an earlier script left closed. That's so even if an opened relay conducts until the wait is over.
 - A plan ends with just the wanted relays closed, and never closes one that's closed already. It waits after its last write.
 - A plan to reach the current set is empty.
 
 **Switching with no answer time**
-- From one call to the next, a Switcher is never wrong about which relays its commands have left closed. After a failure that may have moved one, it doesn't claim to know. So the rules about plans hold across any mix of switches, transactions and failures.
-- A switch takes its plan's steps in order, and sends nothing after a failed write or a wait that was cut short. Nothing else in the package sends a command, apart from `connect` and `disconnect`, which take their steps in the same way.
-- After each write, a switch waits a whole command time before it writes again, starts to settle or succeeds. After a failure or a restart, it waits one before its first write too. A wait to settle lasts the settle time.
-- It waits for nothing else, and with a command time of zero, it only waits to settle.
-- A `switch_to` that succeeds leaves just the connections that it was asked for, going by the names' places in the layout. `connections()` lists just those.
-- A request is refused just when it has an unknown name or two rows on one column, and nothing is then sent. Any other only fails if the device, a wait or the wear folder does.
-- No relay is closed, nothing is saved and no switch succeeds unless the lock has passed a check during that call. The check itself is only tested.
-- Asking for the connections that are known to be there sends nothing.
-- `begin` closes nothing, and leaves the connections that were both there and wanted. `commit` leaves those that `begin` was asked for, and `roll_back` those that were known to be there before it.
 
-**Reading back**
-- A switch only closes wanted relays, and only once the matrix has said, during that call and since its last open, that every unwanted relay is open. `begin` closes nothing, and a commit or a rollback is a switch.
-- A switch only succeeds if the matrix's last answer came after its last command, and is exactly what was asked for. `begin` only does if that answer has nothing unwanted.
+A Switcher keeps its own record of the connections, and the rules for no answer time speak of that record. It's proved that carrying out a plan keeps the record right, across any mix of calls and failures. That no call skips its plan and just changes the record is only tested.
+- A `switch_to` that succeeds leaves just the connections that it was asked for, and `connections()` lists just those. After a failure that may have moved a relay, they're unknown.
+- Commands are only sent as the steps of a plan, in order. None is sent after a failed write, or a wait that was cut short.
+- Each write is followed by a wait of one command time. After a failure or a restart, there's one before the first write too. A wait to settle lasts the settle time, and the steps have no other pauses, apart from the writes and saves themselves.
+- A request is refused just when it has an unknown name or two rows on one column, and nothing is then sent. Any other request only fails if the device, a wait or the wear folder does.
+- Asking for the connections that are known to be there sends nothing.
+- `begin` closes nothing, and keeps the connections that were both there and wanted. `commit` leaves those that `begin` was asked for, and `roll_back` those that were known to be there before it.
+
+**Switching with an answer time**
+- A switch only closes wanted relays. It first has the matrix's word, during that call and since its last open, that every unwanted relay is open.
+- A switch only succeeds if the matrix's last answer came after its last command, and is exactly what was asked for. A commit or a rollback is a switch.
+- `begin` closes nothing, and only succeeds if the answer after its last command has nothing unwanted.
 - A rollback asks for what its transaction's first answer showed, or for nothing if that called for opening everything.
 - A refused switch or `begin` asks and sends nothing. After any other failed switch, `begin` or reading, the connections are unknown.
-- After such a failure or a restart, the wait for the matrix to be at rest comes before the input is thrown away. That comes before every question.
-- A reading lists just the relays in its answer, and sends no command and changes no count. The connections are then those relays, or unknown if they call for opening everything.
+- Old input is thrown away before every question. After such a failure or a restart, the call first waits for relays to settle and for any old answer to come.
+- A reading lists just the relays in its answer, sends no command and changes no count. The connections are then those relays, or unknown if they call for opening everything.
 
 **Connecting and disconnecting**
 - `connect` only sends closes, and `disconnect` only opens, and only for the relays that it was given. A relay that's known to be as asked gets no command.
 - Neither succeeds until it has waited to settle after its last command.
-- With no answer time, success leaves the connections that were known to be there, with the given ones added or taken away. If they weren't known, `disconnect` has sent an open for each, and they're still unknown.
-- With an answer time, either only succeeds if the matrix's last answer is its first with just the given ones added or taken away. That answer came after the last command had settled.
-- `connect` only closes a relay on a column that's known to be free. With an answer time, the matrix has said so during that call, and that no column has two rows.
+- With no answer time, success adds the given connections, or takes them away, and leaves the rest. If the connections were unknown, `disconnect` has sent an open for each, and they stay unknown.
+- With an answer time, a call only succeeds if the matrix's last answer shows the given connections made, or broken, and the rest as in its first answer. That last answer came once the relays had settled.
+- `connect` only closes a relay on a column that's known to be free. With an answer time, the matrix has said during that call that the column is free, and that no column has two rows.
 - `disconnect` is refused just for an unknown name. `connect` is only refused for an unknown name, two rows on a column, or unknown connections with no answer time. A refusal sends no command, and after any other failure the connections are unknown.
 
 **Wear**
-- A relay's count in memory goes up by one for each close that the device accepts, and `unconfirmed` does for each that fails. With an answer time, that closure is taken back just when the answer after it shows the relay open. Only `record_replacement` changes them otherwise, and only for its own relay.
-- A close is saved as unconfirmed before it's sent. A save that succeeds has given the disk, and synced, bytes that read back as just the counts in memory. That's so for counts of any size.
-- Opening takes the counts from the wear file, after it has the lock. They only start from zero if nothing has that name, and it doesn't succeed if the name is a symbolic link.
-- Reading the file passes over no bad line, except at the journal's end, where it's taken for a torn write. Such an end is too short to have been two records. Each relay gets the totals in its latest record, so going over the records again changes no count.
+- A relay's count in memory goes up by one for each close that the device accepts, and `unconfirmed` does for each that fails. Only `record_replacement` resets them, and only for its own relay.
+- With an answer time, a closure is taken back just when that call's check shows the relay open. If the call fails before it has that answer, the closure stays counted, even for a dead relay.
+- No relay is closed and nothing is saved unless the wear folder's lock has passed a check during that call.
+- A close is saved as unconfirmed before it's sent. A save that succeeds has written and synced bytes that read back as just the counts in memory, however large they are.
+- Opening a Switcher takes the lock, and then reads the counts from the wear file. They only start from zero if there's no such file, and it fails if that's a symbolic link.
+- A bad line in the file is refused, unless it's at the very end and too short to have been two records. That's taken for a write that a crash cut short. A line that's missing altogether isn't noticed.
+- Each relay gets the totals in its latest record, so reading the records again counts nothing twice.
 - `wear()` has every relay, and it and `wear_of` give each its own names and counts. `near_rated_life` lists just those that have reached the percentage.
-
-The proofs stop at the ports `Device` and `Readback`, and at the calls that read and write the wear file.
 
 ## What's only tested
 - The lines that `DeviceFile` and `ReadbackFile` write, how answers are read and thrown away, and `FakeMatrix`. Both files are also tried on a pseudo-terminal.
 - With an answer time: that a switch, `connect` or `disconnect` succeeds on a working matrix, which lines it sends, what `WrongRelays` lists, and what happens with no answer. Those are compared with a model.
-- That a ReadbackSwitcher's `connections()`, `plan` and calls about wear answer as a Switcher's do.
+- That a ReadbackSwitcher uses the layout and the answer time that it's given, and that its `open`, `connections()`, `plan` and calls about wear work as a Switcher's do.
 - That a late answer is refused, that an old one is never taken, and that a relay which is found open settles before a close, or before a `disconnect` of it returns.
 - That a `disconnect` from an unknown state gets past a line that was cut short.
-- That those waits make each open arrive a settle time before any later close, and how long a whole call takes. That's tested on simulated links of uneven speed, with deadlines, failed writes and kills.
+- That the waits make each open arrive a settle time before any later close, and how long a whole call takes. That's tested on simulated links of uneven speed, with deadlines, failed writes and kills.
 - That records are appended to the file that was saved, that the disk holds what it was given, and so that counts survive a crash. That's tested with simulated disk faults, crashes, torn or garbled writes and power cuts, and with real kills.
 - That after a deadline or one disk fault, a restart has just the counts that the script had.
 - That a save leaves every count in the wear file, even if something else has moved or changed it.
 - That the checksum notices damage. Damage to just the file's last record looks like a torn write.
-- That scripts which share a wear folder take turns, and that one whose lock is removed leaves the next one's relays and counts alone. A write that's already under way at that moment can't be stopped.
+- That scripts which share a wear folder take turns. That one whose lock is removed notices, has no switch succeed, and leaves the next one's relays and counts alone. A write that's already under way at that moment can't be stopped.
 - That a Transaction can't be dropped or used twice, and a Switcher can't be copied. The compiler enforces those, and a test has it refuse such scripts.
 - That a wear folder may be a link, and that a refused link is left as it is.
 - That the examples here work in a program that gives the package only the grants above, and that scripts with no answer time need nothing new.
