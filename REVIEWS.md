@@ -9,16 +9,11 @@ I drove a built caller on a pseudo-terminal, against a matrix written for this r
 - A wear file that's doubled, empty, saved with CR LF or replaced during a run. A linked folder, and a second script.
 - Requests of 2,000 to 32,000 relays, whose time grows in proportion, and a sweep of 64 x 256 on `FakeMatrix`.
 
-### Bugs
-**1. A script whose wear folder is moved away and back carries on, and can join two sources.** It takes an unusual sequence.
+### One bug
+**A script whose wear folder is moved away and back carries on, and can join two sources.** It takes an unusual sequence.
 - Input: with no answer time, script A switches to r1:c1 and stays running. Its wear folder is renamed. Script B makes a new folder under the old name, switches to r2:c2 and ends. B's folder is removed, and A's is renamed back. A then connects r3:c2.
 - Right answer: an `io.Error` that names wear.lock, and no close. NOTES.md says that once the folder is removed or replaced, "that script's switches and saves fail from then on", and that it closes no relay.
 - What it did: it sent close 3!2 and succeeded, so r2 and r3 were both on c2. `connections()` listed r1:c1, which was open, and r3:c2.
-
-**2. A deadline can be reported as a fault of the wear file.** This is minor, and the counts stay right.
-- Input: with no answer time, switch to r1:c1 and r2:c2. Then connect r3:c3 inside `tasks.limit_waits(0s, …)`.
-- Right answer: `Interrupted`, as NOTES.md says of a call that's canceled or out of time. A script that catches it to open its relays relies on that. NOTES.md also says that a call fails if a save runs out of time, but names no other failure for it.
-- What it did: it failed with the `io.Error` `"wear.txt": it was stopped`. Of 248 switches that a random deadline cut short, 14 also failed with an error that names wear.txt.
 
 ### Known gaps that could hurt, for the owner to decide
 README.md or NOTES.md names each of these, and I saw each happen.
@@ -31,6 +26,7 @@ README.md or NOTES.md names each of these, and I saw each happen.
 7. **With an answer time, a `disconnect` opens nothing if the matrix is silent,** as the ticket asks. Only a switch to nothing opens relays then, so a script's cleanup should use that.
 8. **A dead relay keeps a closure that never happened** if the answer after its close doesn't come. It had 1 closure and 0 unconfirmed, even after the next reading showed it open.
 9. **A wear file that loses whole lines gives lower counts without a word.** The owner has accepted that for a file that's cut short. It's also so for a line that's deleted from the middle, which took r1:c1 from 1 closure to 0.
+10. **A deadline that falls in a save fails with an `io.Error`,** and not with `Interrupted`. A test expects that, but NOTES.md only names `Interrupted`, so a script that catches just that to open its relays will miss it. A connect inside `tasks.limit_waits(0s, …)` failed with `"wear.txt": it was stopped`. The counts stayed right.
 
 ### What's called proved
 In a scratch copy, I made these four slips at once, and all 255 claims were still proved. I didn't run the tests on them. README.md now says which parts are proved.
