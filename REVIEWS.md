@@ -34,3 +34,32 @@ In a scratch copy, I made these four slips at once, and all 255 claims were stil
 - `Switcher.switch_to` succeeds without checking the lock, if nothing has to move.
 - Every switch sleeps for another second after its last step.
 - `ReadbackSwitcher.open` ignores the answer time that it's given.
+
+## 2027-01-07: a second look, where the first didn't (59affc7)
+I drove a built caller on a pseudo-terminal again, and wrote a user's tests on `FakeMatrix`. The matrix and its times are as above, unless a case gives others. The bug above still happens.
+
+**Tried, with nothing wrong:**
+- About 6,400 random calls on a link that carries a byte at a time at 9600 baud, by both kinds of script in turn, with 1,300 kills, and with deadlines and Ctrl-C followed by a cleanup. No sources were joined, and the counts covered the real closures.
+- 400 switches that were suspended and resumed, a switch straight after heavy work, and a script with no terminal of its own.
+- Real short writes of the wear file, no free file descriptors, its mode and group across a save, and a folder or a pipe in place of either file.
+- README's example, released in a new program with just its grants, with the device unplugged, and with the device and the wear folder as links.
+- Twelve ways to drop or forge a Transaction or to get at a Switcher's insides, which were all refused. An empty layout, and the largest rated life and percentage.
+
+### Two bugs
+**1. The cleanup that NOTES.md recommends can leave relays closed, and may open none at all.** NOTES.md says "To open everything after a deadline, switch inside `as_cleanup`". In each case below the script calls `as_cleanup(() => switcher.switch_to([]))` as soon as its deadline has passed.
+- Right answer: every relay is opened. Neither README.md nor NOTES.md limits the answer time or the number of connections for this.
+- Input: a working matrix, and an answer time of 5 s. Switch to r1:c1, and then connect r2:c2 inside `tasks.limit_waits(10ms, …)`. The cleanup sent no question and no command, and r1:c1 and r2:c2 stayed closed. Ctrl-C during a switch, inside `sockets.until_signal`, left a relay closed too. With an answer time of 4 s, the cleanup worked.
+- Input: an answer time of 3 s. Switch to r1:c1. The matrix goes silent, and a connect runs out of its 1 s. The cleanup sent `?` and never `ROUT:OPEN:ALL`, so r1:c1 stayed closed. With an answer time of 2 s, it opened everything.
+- Input: a 4 x 256 matrix, with no answer time or one of 2 s. Switch r1 to every column. The deadline then passes between calls. The cleanup opened 249 relays, and left 7 closed.
+- Each time, the cleanup failed with `Interrupted` after 5 s, and a line on standard error said that it may not have finished. The first two also happen on `FakeMatrix`.
+
+**2. `FakeMatrix` can pass a command time that's too short by less than 1 ms.** This one is small.
+- Input: a fake with `release_time: 10ms, link_time: 2ms, close_link_time: 0s` and `sim.set_max_delay(0ms)`, as in README.md. A Switcher with a settle time of 10 ms and a command time of 1.1 ms switches to r1:c1, and then to r2:c1.
+- Right answer: `has_joined_sources`. README.md says that "even one moved relay shows a Switcher's command time that's too short". On a pseudo-terminal, that script wrote the close under 12 ms after the open in 276 of 300 switches, which is too soon for such a link.
+- What it did: `has_joined_sources` was false, and `arrivals` had the two a full 10 ms apart. A command time of 1 ms was caught, but 0.1 ms on a link of 1 ms wasn't.
+- It errs the other way for answers. With `link_time: 1600us` and an answer time of 1.8 ms, a switch fails with "none came within 1.8ms", though the answer is due in time.
+
+### More gaps, for the owner to decide
+11. **A line that takes no more output hangs the script.** With the terminal's output stopped, as by flow control, a reading with an answer time of 100 ms was still waiting after 10 s. A deadline didn't end such a call, and nor did one Ctrl-C inside `sockets.until_signal`. README.md assumes that the link keeps to the command time.
+12. **A Transaction can be finished on another matrix's Switcher.** A had r1:c1, and began a transaction. `b.roll_back` took it and succeeded, so B connected its own r1:c1, and A's stayed open. It takes a script's own slip, and two layouts with the same names.
+13. **If wear.lock is a symbolic link, `Switcher.open` succeeds, but no relay can be opened.** A switch to nothing sent no command, and failed with `"wear.lock": it has changed since it was read`, though nothing had changed.
