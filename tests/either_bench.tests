@@ -1,0 +1,38 @@
+// Lets one test drive a Switcher or a ReadbackSwitcher.
+
+import grants
+import relays { Connection, Layout, ReadbackSwitcher, Switcher }
+
+pub type Either = plain(Switcher) | asking(ReadbackSwitcher)
+
+pub fn start(layout: Layout, answer_time: Duration? = none) -> Either {
+  folder = grants.writable("wear")
+  time = answer_time else return :plain(Switcher.open(layout, folder))
+  :asking(ReadbackSwitcher.open(layout.with_answer_time(time), folder))
+}
+
+// Every call that can move relays.
+pub type Call = switch_to | begin_and_commit | begin_and_roll_back | connect | disconnect
+
+pub fn Either.ask(edit self, call: Call, wanted: [Connection]) {
+  match edit self {
+    :plain(switcher) => match call {
+      :switch_to => switcher.switch_to(wanted)
+      :begin_and_commit => switcher.commit(switcher.begin(wanted))
+      :begin_and_roll_back => switcher.roll_back(switcher.begin(wanted))
+      :connect => switcher.connect(wanted)
+      :disconnect => switcher.disconnect(wanted)
+    }
+    :asking(switcher) => match call {
+      :switch_to => switcher.switch_to(wanted)
+      :begin_and_commit => switcher.commit(switcher.begin(wanted))
+      :begin_and_roll_back => switcher.roll_back(switcher.begin(wanted))
+      :connect => switcher.connect(wanted)
+      :disconnect => switcher.disconnect(wanted)
+    }
+  }
+}
+
+pub fn Either.switch_to(edit self, wanted: [Connection]) { @ask(:switch_to, wanted) }
+
+pub fn Either.connect(edit self, wanted: [Connection]) { @ask(:connect, wanted) }
