@@ -1,9 +1,10 @@
 // The recommended way to open every relay after a deadline or a cancel.
 
 import relays { Device, DeviceError, Interrupted, Layout, Readback }
+import sim
 import system { FakeDisk }
 import tasks
-import ./either_bench { Either, start }
+import ./either_bench { Call, Either, start }
 import ./readback_bench { layout, link_time, matrix, path, settle_time }
 
 with Device, Readback = matrix()
@@ -54,4 +55,52 @@ test "the cleanup opens 256 relays" {
   })
 
   expect Device.closed.is_empty()
+}
+
+type Columns = Int where 1 <= it <= 12
+type Percent = Int where 0 <= it <= 100
+type Scale = Int where 0 <= it <= 16  // A time of 2 to this power, in ms, so up to a minute.
+
+data Bench { columns: Columns, settle: Scale, command: Scale?, answer: Scale? }
+
+fn time_of(scale: Scale) -> Duration { 1ms * 2.pow(scale) }
+
+test "wherever a stop falls, and however slow or silent the matrix is, the cleanup opens all" (
+  bench: Bench,
+  call: Call,
+  stop: Stop,
+  stop_scale: Scale?,
+  silence_scale: Scale?,
+  answer_percent: Percent,
+) {
+  sim.set_max_delay(0ms)
+  settle = time_of(bench.settle)
+  command_time = bench.command.map(scale => time_of(scale)) else 0s
+  answer_time = bench.answer.map(scale => command_time + time_of(scale))
+  Device.link_time = command_time
+  Device.answer_delay = ((answer_time else command_time) - command_time) * answer_percent / 100
+
+  columns = List.filled_by(bench.columns, index => "c{index + 1}")
+  var switcher = start(Layout(layout().rows, columns, settle, 1000, command_time), answer_time)
+  switcher.switch_to(List.filled_by(bench.columns, index => path(1, index + 1)))
+  switcher.ask(:disconnect, [path(1, 1)])
+
+  tasks.cancel_when(
+    () => stop_after(stop, stop_scale.map(scale => time_of(scale)) else 0s, () => {
+      // A call that ends in time leaves the stop to fall in the cleanup.
+      wanted = if call is :disconnect { path(1, bench.columns) } else { path(2, 1) }
+      switcher.ask(call, [wanted]) catch _ {}
+      clean_up(edit switcher) catch e { expect Device.is_silent and e is DeviceError(_) }
+    }),
+    () => {
+      if silence_scale is some(scale) and tasks.sleep(time_of(scale)) is :woke {
+        Device.is_silent = true
+      }
+
+      _ = tasks.sleep(forever)
+    },
+  )
+
+  expect Device.closed.is_empty()
+  expect Device.arrivals.all(arrival => Clock.monotonic() - arrival.time >= settle)
 }
