@@ -11,6 +11,8 @@ import file_changes
 import grants
 import io
 import lab/relays { Connection, Device, Layout, Readback, ReadbackFile, ReadbackSwitcher }
+import sockets
+import tasks
 
 fn start() -> ReadbackSwitcher {
   // Name every row and column, in the device's order.
@@ -36,6 +38,18 @@ fn look_at_the_signal(edit switcher: ReadbackSwitcher) {
   switcher.disconnect(probe)
 }
 
+// Opens every relay, even after a deadline or a cancel, however long that takes.
+fn clean_up(edit switcher: ReadbackSwitcher) {
+  tasks.uncanceled(forever, () => switcher.switch_to([]))
+}
+
+fn test_or_clean_up(edit switcher: ReadbackSwitcher) {
+  tasks.limit_waits(1m, () => test_board(edit switcher)) catch e {
+    clean_up(edit switcher) catch problem { Log.line("while opening the relays: {problem}") }
+    fail e
+  }
+}
+
 fn main() {
   var switcher = start()
 
@@ -44,7 +58,9 @@ fn main() {
   input = io.open(device)
   with Device, Readback = ReadbackFile(file_changes.create(device), input) {
     for relay in switcher.take_reading() { Console.print("{relay} was left closed") }
-    test_board(edit switcher)
+
+    // Ctrl-C cancels the test, and the script ends once it has cleaned up.
+    _ = sockets.until_signal([:int, :term, :hup], forever, () => test_or_clean_up(edit switcher))
   }
 
   for wear in switcher.near_rated_life() { Console.print("replace {wear.connection}") }
@@ -89,6 +105,17 @@ A switch waits one command time after each command, and one more before `ROUT:OP
 
     stet build demo/main.stet -o tmp/demo
     tmp/demo "$(tty)" tmp/wear
+
+## After a deadline or a cancel
+A call that's stopped may leave relays closed, and a plain switch to nothing would be stopped too. **Switch to nothing inside `tasks.uncanceled(forever, …)`,** as `clean_up` does above, with or without an answer time. If the matrix is silent, that fails with a `DeviceError`, but only after it has opened every relay. Only a program's own code may call `tasks.uncanceled`, so a package has to leave the cleanup to its script.
+
+You needn't allow it a time, since each of its waits has a limit of its own. But if something else will end the script, such as a grace period in `until_signal` other than `forever`, this is enough:
+
+    5 × answer time + 3 × settle time + (columns + 3) × (command time + 1 ms) + 6 s
+
+With no answer time, take that as zero. The 1 ms and the 6 s allow for the computer, and for a save that the stopped call had to finish. With 256 columns, an answer time of 2 s, a settle time of 30 ms and a command time of 20 ms, it comes to 22 s. A second Ctrl-C ends the script at once.
+
+**Don't use `as_cleanup` for this.** It gives up 5 s after the deadline or the cancel, fails with `Interrupted`, and leaves the rest closed. That may be all of them, with a long answer time or a silent matrix.
 
 ## Reading back
 The answer time is the longest from writing `ROUT:CLOS?` to having its whole answer, such as `(@1!2,3!4)`. Allow for the longest answer at your baud rate. Set a serial line to raw with no echo, as with `stty -F /dev/relay0 raw -echo`, or the matrix gets its own answers back. demo/readback.stet is a small command to try a matrix with.
@@ -194,6 +221,7 @@ A Switcher keeps its own record of the connections, and the rules for no answer 
 - With an answer time: that a switch, `connect` or `disconnect` succeeds on a working matrix, which lines it sends, what `WrongRelays` lists, and what happens with no answer. Those are compared with a model.
 - That a ReadbackSwitcher uses the layout and the answer time that it's given, and that its `open`, `connections()`, `plan` and calls about wear work as a Switcher's do.
 - That a late answer is refused, that an old one is never taken, and that a relay which is found open settles before a close, or before a `disconnect` of it returns.
+- That the cleanup above opens every relay after a deadline or a cancel, and within the time that's given for it. The example is also stopped by a real Ctrl-C, with a silent matrix.
 - That a `disconnect` from an unknown state gets past a line that was cut short.
 - That the waits make each open arrive a settle time before any later close, and how long a whole call takes. That's tested on simulated links of uneven speed, with deadlines, failed writes and kills.
 - That records are appended to the file that was saved, that the disk holds what it was given, and so that counts survive a crash. That's tested with simulated disk faults, crashes, torn or garbled writes and power cuts, and with real kills.

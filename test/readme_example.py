@@ -1,31 +1,57 @@
 #!/usr/bin/env python3
-"""Adds the package to a new program, with only README's grants, and tests README's example there."""
+"""Tests README's example in a new program, and runs it with a pseudo-terminal as its device."""
 
-import pathlib
-import re
+import os
+import pty
+import select
+import signal
 import subprocess
 import tempfile
+import time
+import tty
 
-package = pathlib.Path.cwd()
-script, tests = re.findall(r"```stet\n(.*?)```", (package / "README.md").read_text(), re.DOTALL)
+import readme
+
+script, tests = readme.examples
+matrix, terminal = pty.openpty()
+tty.setraw(terminal)
+
+
+def run(program, interrupt_at=None):
+    """Plays the matrix, which goes silent at the Ctrl-C. Returns the exit code and the commands."""
+    closed, commands, received = set(), [], b""
+    give_up_at = time.monotonic() + 60
+    with subprocess.Popen([program]) as process:
+        while process.poll() is None or select.select([matrix], [], [], 0.05)[0]:
+            if time.monotonic() > give_up_at:
+                process.kill()
+            if not select.select([matrix], [], [], 0.01)[0]:
+                continue
+            *lines, received = (received + os.read(matrix, 4096)).split(b"\n")
+            for line in [line.decode() for line in lines if line]:
+                if line != "ROUT:CLOS?":
+                    commands.append(line)
+                    (closed.add if line.startswith("ROUT:CLOS") else closed.discard)(line[12:-1])
+                elif interrupt_at not in commands:
+                    os.write(matrix, f"(@{','.join(closed)})\n".encode())
+                if line == interrupt_at:
+                    process.send_signal(signal.SIGINT)
+    return process.returncode, commands
+
 
 with tempfile.TemporaryDirectory() as folder:
-    app = pathlib.Path(folder)
+    app = readme.App(folder)
+    app.write("src/main.stet", script)
+    app.write("src/main.tests", tests)
+    app.stet("test")
 
-    def stet(*args):
-        run = subprocess.run(["stet", *args], cwd=app, capture_output=True, text=True)
-        return run.returncode, run.stdout + run.stderr
+    # With this answer time, the cleanup takes longer than the 5 s that `as_cleanup` would allow.
+    assert script.count("with_answer_time(100ms)") == 1
+    program = app.build(script.replace("with_answer_time(100ms)", "with_answer_time(3s)"))
+    app.device.symlink_to(os.ttyname(terminal))
 
-    code, output = stet("new", ".", "tool", "empty")
-    assert code == 0, output
+    code, commands = run(program)
+    assert (code, len(commands), commands[-1]) == (0, 6, "ROUT:OPEN (@2!1)"), (code, commands)
 
-    # This asks for the grants, which come next.
-    _, added = stet("add", package, "lab/relays")
-    grants = (app / "package.stet").read_text()
-    grants = grants.replace("may run nothing", "may edit /dev/relay0, /var/lib/relay0")
-    (app / "package.stet").write_text(grants.rstrip() + "\n  may use files, Timer, Clock, tasks\n")
-
-    (app / "src/main.stet").write_text(script)
-    (app / "src/main.tests").write_text(tests)
-    code, output = stet("test")
-    assert code == 0, added + output
+    result = run(program, interrupt_at="ROUT:CLOS (@1!1)")
+    assert result == (-signal.SIGINT, ["ROUT:CLOS (@1!1)", "ROUT:OPEN:ALL"]), result

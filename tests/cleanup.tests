@@ -10,7 +10,8 @@ import ./readback_bench { layout, link_time, matrix, path, settle_time }
 with Device, Readback = matrix()
 with Fs, Disk, FileInfo, FileControl = FakeDisk.new()
 
-fn clean_up(edit switcher: Either) { as_cleanup(() => switcher.switch_to([])) }
+// This is README's `clean_up`.
+fn clean_up(edit switcher: Either) { tasks.uncanceled(forever, () => switcher.switch_to([])) }
 
 type Stop = deadline | cancel
 
@@ -90,7 +91,12 @@ test "wherever a stop falls, and however slow or silent the matrix is, the clean
       // A call that ends in time leaves the stop to fall in the cleanup.
       wanted = if call is :disconnect { path(1, bench.columns) } else { path(2, 1) }
       switcher.ask(call, [wanted]) catch _ {}
+      began = Clock.monotonic()
       clean_up(edit switcher) catch e { expect Device.is_silent and e is DeviceError(_) }
+
+      // This is README's time, with 5 ms in place of its 6 s.
+      expect Clock.monotonic() - began
+        <= (answer_time else 0s) * 5 + settle * 3 + (command_time + 1ms) * (bench.columns + 3) + 5ms
     }),
     () => {
       if silence_scale is some(scale) and tasks.sleep(time_of(scale)) is :woke {
