@@ -67,7 +67,24 @@ fn main() {
 }
 ```
 
-**Without an answer time,** nothing is asked. Use `Switcher.open(layout, wear_folder)` and `with Device = DeviceFile(file_changes.create(device))`, as demo/main.stet does. A Switcher has the same calls, apart from `take_reading`.
+**Without an answer time,** nothing is asked. A Switcher has the same calls, apart from `take_reading`, and the same cleanup.
+
+```stet
+import file_changes
+import grants
+import lab/relays { Connection, Device, DeviceFile, Layout, Switcher }
+
+fn main() {
+  layout = Layout(["supply"], ["board"], settle_time: 10ms, rated_life: 1000, command_time: 2ms)
+  var switcher = Switcher.open(layout, grants.writable("/var/lib/relay0", new_files: :default))
+
+  device: Path = "/dev/relay0"
+  with Device = DeviceFile(file_changes.create(device)) {
+    switcher.switch_to([Connection { row: "supply", column: "board" }])
+    switcher.switch_to([])
+  }
+}
+```
 
 Give each matrix one wear folder, and name it by its full path in all of its scripts. The folder's lock is what keeps two scripts from switching at once. It ends with its script, so wear.lock never needs removing. The folder may be a symbolic link, but opening fails if wear.txt is one.
 

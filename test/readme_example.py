@@ -12,7 +12,7 @@ import tty
 
 import readme
 
-script, tests = readme.examples
+script, _, tests = readme.examples
 matrix, terminal = pty.openpty()
 tty.setraw(terminal)
 
