@@ -72,19 +72,24 @@ fn main() {
 ```stet
 import file_changes
 import grants
+import io
 import lab/relays { Connection, Device, DeviceFile, Layout, Switcher }
 
 fn main() {
   layout = Layout(["supply"], ["board"], settle_time: 10ms, rated_life: 1000, command_time: 2ms)
   var switcher = Switcher.open(layout, grants.writable("/var/lib/relay0", new_files: :default))
 
+  // If the matrix is unplugged, `create` would make a plain file. `exists` misses a broken link.
   device: Path = "/dev/relay0"
+  if io.stat(device) is none { fail io.error(device, :missing) }
   with Device = DeviceFile(file_changes.create(device)) {
     switcher.switch_to([Connection { row: "supply", column: "board" }])
     switcher.switch_to([])
   }
 }
 ```
+
+Both examples fail if nothing has the device's name when they check it, or it's a broken link. A plain file that's already there is taken for the device, so remove any that was left in its place.
 
 Give each matrix one wear folder, and name it by its full path in all of its scripts. The folder's lock is what keeps two scripts from switching at once. It ends with its script, so wear.lock never needs removing. The folder may be a symbolic link, but opening fails if wear.txt is one.
 
@@ -248,6 +253,7 @@ A Switcher keeps its own record of the connections, and the rules for no answer 
 - That scripts which share a wear folder take turns. That one whose lock is removed notices, has no switch succeed, and leaves the next one's relays and counts alone. A write that's already under way at that moment can't be stopped.
 - That a Transaction can't be dropped or used twice, and a Switcher can't be copied. The compiler enforces those, and a test has it refuse such scripts.
 - That a wear folder may be a link, and that a refused link is left as it is.
+- That the examples here and the demos fail, and create no device, if the matrix is unplugged.
 - That the examples here work in a program that gives the package only the grants above, and that scripts with no answer time need nothing new.
 - Which layouts are refused, what a refusal says, and the order of the lists that are returned.
 

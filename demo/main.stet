@@ -14,9 +14,9 @@ fn main() -> u8 {
   layout = Layout(rows, ["board", "scope"], settle_time: 10ms, rated_life: 5, command_time: 2ms)
   var switcher = Switcher.open(layout, grants.writable("{wear_folder}", new_files: :default))
 
-  // If the matrix is unplugged, `create` would make a plain file in its place.
+  // If the matrix is unplugged, `create` would make a plain file. `exists` misses a broken link.
   device: Path = "{device_name}"
-  if not io.exists(device) { fail io.error(device, :missing) }
+  if io.stat(device) is none { fail io.error(device, :missing) }
   with Device = DeviceFile(file_changes.create(device)) { test_board(edit switcher) }
 
   for wear in switcher.wear() {
