@@ -1,7 +1,7 @@
 // Lets one test drive a Switcher or a ReadbackSwitcher.
 
 import grants
-import relays { Connection, Layout, ReadbackSwitcher, Switcher }
+import relays { Connection, Layout, ReadbackSwitcher, Switcher, Wear }
 
 pub type Either = plain(Switcher) | asking(ReadbackSwitcher)
 
@@ -36,3 +36,17 @@ pub fn Either.ask(edit self, call: Call, wanted: [Connection]) {
 pub fn Either.switch_to(edit self, wanted: [Connection]) { @ask(:switch_to, wanted) }
 
 pub fn Either.connect(edit self, wanted: [Connection]) { @ask(:connect, wanted) }
+
+pub fn Either.record_replacement(edit self, connection: Connection) {
+  match edit self {
+    :plain(switcher) => switcher.record_replacement(connection)
+    :asking(switcher) => switcher.record_replacement(connection)
+  }
+}
+
+pub fn Either.wear(self) -> List<Wear> {
+  match self {
+    :plain(switcher) => switcher.wear()
+    :asking(switcher) => switcher.wear()
+  }
+}
