@@ -17,6 +17,7 @@
 10. `connect` and `disconnect` move no relay that they weren't given. `connect` opens nothing, and `disconnect` closes nothing.
 11. When either succeeds, every connection that it was given is made, or broken, and has settled.
 12. After a deadline or a cancel, the cleanup that README.md shows opens every relay, whatever the answer time and the number of connections, and even if the matrix is silent.
+13. A script that has once found its lock lost never closes a relay again, until it opens a new Switcher.
 
 ## Other rules
 - A name may be used once among the rows and once among the columns. The settle time, the rated life and any answer time have to be more than zero, and the command time can't be negative.
@@ -25,7 +26,7 @@
 - What's said here of a switch's deadlines, lock and saves goes for `connect` and `disconnect` too. If the connections are unknown and there's no answer time, `disconnect` waits a command time before its first open.
 - Opening a Switcher doesn't touch the device, and nor does dropping one. Relays stay as the script left them.
 - While one script has the wear folder, another's `Switcher.open` fails at once with `InUse`, even if it only wants the counts.
-- If wear.lock is removed or replaced while a script has it, or the whole folder is, that script's switches and saves fail from then on with an `io.Error` that names wear.lock. It closes no relay. It still opens them, unless there's a new lock file, since they may then be another script's. A new Switcher takes the lock again.
+- Once any call, even a reading, finds wear.lock or the whole folder removed or replaced, that script's switches and saves fail with an `io.Error` that names wear.lock, even if it's put back. A deadline or a passing disk fault isn't such a loss. The script still opens relays, except while there's a new lock file, since they may then be another script's. A request that's refused, as with `ConnectionsUnknown`, is still just refused.
 - If wear.txt is removed, replaced or changed while a script has the folder, the script's next save writes all of its counts there again. So restore a backup only when no script is running.
 - A relay isn't closed unless the wear file can be written first. Relays still open on a full disk.
 - If a save fails or runs out of time, the call fails, and the right counts are saved again at once. If that fails too, the next write saves them. If the script ends first, a restart may show an unconfirmed closure for that relay, or the zeros from a `record_replacement` that failed.
@@ -46,4 +47,4 @@
 - A `connect` that's refused for what's in the answer has sent just that question, and the connections go by the answer.
 - A switch to no connections sends `ROUT:OPEN:ALL` if any of its questions gets no answer. That includes `begin([])`, and a commit or a rollback to no connections. If it's canceled or out of time it tries to as well, but stops at the next wait.
 - A close is counted as it's sent, and taken back if the answer after it shows that relay open. If that can't be saved, the call still fails with the wrong relays, and the next write saves it.
-- A reading that fails leaves the connections unknown. A script that has lost its lock to another asks nothing.
+- A reading that fails leaves the connections unknown. A script that has lost its lock asks nothing while there's a new lock file.

@@ -93,6 +93,8 @@ Both examples fail if nothing has the device's name when they check it, or it's 
 
 Give each matrix one wear folder, and name it by its full path in all of its scripts. The folder's lock is what keeps two scripts from switching at once. It ends with its script, so wear.lock never needs removing. The folder may be a symbolic link, but opening fails if wear.txt is one.
 
+**Scripts with different wear folders aren't kept apart,** so they can join two sources. Don't move the folder while a script runs, either. Once a call finds it or wear.lock removed or replaced, the script closes no relay and saves nothing until it opens a new Switcher, even if that's put back. But if it's away and back between two calls, or within one wait, the script won't notice, though another may have switched meanwhile.
+
 | Call | What it does |
 |-|-|
 | `switch_to(wanted)` | Makes these connections and no others, and returns once they've settled. |

@@ -39,6 +39,17 @@ pub unique type ReadbackSwitcher {
     counts_each_real_close(old @switcher.wear_file, @switcher.wear_file)
   }
 
+  // Once the lock has been found lost, that's never forgotten, and no relay closes.
+  claim every method {
+    (old @switcher.wear_file).has_kept_lock() or not @switcher.wear_file.has_kept_lock()
+  }
+
+  claim every method {
+    before Device.send(command) {
+      command is not :close(_) or (old @switcher.wear_file).has_kept_lock()
+    }
+  }
+
   // An old answer has had time to come, and relays to settle, before the input is thrown away.
   claim every pub method {
     before Readback.discard_input() { old @is_at_rest or has_waited((old self).rest_time()) }
@@ -68,7 +79,7 @@ pub fn ReadbackSwitcher.take_reading(edit self) -> List<Relay>
 
   claim if succeeds and @switcher.current is some(routing) { has_said_just(routing) }
   claim if fails { @has_forgotten() }
-  claim identical(@switcher.wear_file, old @switcher.wear_file)
+  claim @switcher.wear_file.has_only_looked(old @switcher.wear_file)
 
   closed = @ask()
   @start_from(closed)
@@ -261,7 +272,10 @@ fn ReadbackSwitcher.check(edit self, expected: [Relay], just_closed: [Relay], wa
 
   wrongly_closed = closed.difference(Set.of(expected)).keys()
   wrongly_open = expected.filter(relay => not closed.has(relay))
-  if wrongly_closed.is_empty() and wrongly_open.is_empty() { return }
+  if wrongly_closed.is_empty() and wrongly_open.is_empty() {
+    // The lock may have been lost during the question.
+    return @switcher.wear_file.check_lock()
+  }
 
   fail WrongRelays {
     wrongly_closed: in_order(wrongly_closed),
@@ -271,7 +285,7 @@ fn ReadbackSwitcher.check(edit self, expected: [Relay], just_closed: [Relay], wa
 
 // A script that wants no connections gets its relays opened even if there's no answer.
 fn ReadbackSwitcher.ask_or_open_all(edit self, wants_nothing: Bool) -> List<Relay> {
-  claim if succeeds { identical(@switcher, old @switcher) }
+  claim if succeeds { @switcher.has_only_looked(old @switcher) }
   claim counts_each_close(old @switcher.wear_file, @switcher.wear_file)
   claim if wants_nothing and fails { Switcher.move_to called }
 
@@ -292,7 +306,7 @@ fn ReadbackSwitcher.ask(edit self) -> List<Relay> {
   }
 
   claim Readback.ask.calls.size <= 1
-  claim if succeeds { identical(@switcher, old @switcher) }
+  claim if succeeds { @switcher.has_only_looked(old @switcher) }
   claim if fails { @has_forgotten() }
 
   {
@@ -312,13 +326,13 @@ fn ReadbackSwitcher.forget(edit self) {
 
 // Waits out what a killed script or a failed call may have left: a command on the link, or a
 // question whose answer is still to come.
-fn ReadbackSwitcher.come_to_rest(self) {
+fn ReadbackSwitcher.come_to_rest(edit self) {
   @switcher.check_for_another_script()
   Readback.end_line()
   wait(max(@switcher.layout.command_time + @switcher.layout.settle_time, @answer_time))
 }
 
-fn ReadbackSwitcher.get_answer(self) -> List<Relay> {
+fn ReadbackSwitcher.get_answer(edit self) -> List<Relay> {
   // Another script may have taken over during any wait, and the answers would then be its own.
   @switcher.check_for_another_script()
   match tasks.limit_waits(@answer_time + listen_time, () => Readback.discard_input()) {
@@ -374,6 +388,12 @@ fn in_order(relays: [Relay]) -> List<Relay> {
 // The connections are unknown, and the next question will wait for the matrix to be at rest.
 spec fn ReadbackSwitcher.has_forgotten(self) -> Bool {
   @switcher.current is none and not @is_at_rest
+}
+
+// Nothing has changed, unless the lock has been found lost.
+spec fn Switcher.has_only_looked(self, was: Switcher) -> Bool {
+  identical(self, Switcher { ..was, wear_file: @wear_file })
+    and @wear_file.has_only_looked(was.wear_file)
 }
 
 spec fn ReadbackSwitcher.rest_time(self) -> Duration {

@@ -57,6 +57,14 @@ pub unique type Switcher {
     counts_each_close(old @wear_file, @wear_file)
   }
 
+  // Once the lock has been found lost, that's never forgotten, and no relay closes.
+  claim every method {
+    (old @wear_file).has_kept_lock() or not @wear_file.has_kept_lock()
+  }
+  claim every method {
+    before Device.send(command) { command is not :close(_) or (old @wear_file).has_kept_lock() }
+  }
+
 // Reads the counts in the matrix's own folder, and keeps other scripts out until the Switcher is
 // dropped. It doesn't touch the device.
 pub fn Switcher.open(take layout: Layout, take wear_folder: grants.Writable) -> Switcher
@@ -186,12 +194,16 @@ fn Switcher.carry_out(edit self, steps: [Step], has_just_answered: Bool) {
   claim never uses Timer except [Switcher.send, Switcher.settle]
 
   // It gives up if the device, a wait or the wear folder lets it down, and for no other reason.
-  claim succeeds or not all_went_well() or WearFile.save failed _ or WearFile.check_lock failed _
+  claim succeeds
+    or not all_went_well()
+    or WearFile.save failed _
+    or WearFile.check_lock failed _
+    or WearFile.look_for_lock failed _
   claim if succeeds { WearFile.save never failed }
 
   // No relay closes, and no switch succeeds, once the lock is found to be lost.
   claim before Device.send(command) { command is not :close(_) or has_lock() }
-  claim if succeeds { has_lock() }
+  claim if succeeds { has_lock() and @wear_file.has_kept_lock() }
 
   // The counts are right even if the call fails.
   claim counts_each_close(old @wear_file, @wear_file)
@@ -227,7 +239,7 @@ fn Switcher.send(edit self, command: Command, has_just_answered: Bool) {
   @wait_for_link()
 }
 
-fn Switcher.wait_for_link(self) {
+fn Switcher.wait_for_link(edit self) {
   // Even a wait of zero fails once the task is canceled, which would hold back its opens.
   if @layout.command_time == 0s { return }
 
@@ -248,8 +260,8 @@ fn wait(time: Duration) {
 }
 
 // Relays still open whatever is wrong with the folder, unless they may be another script's now.
-fn Switcher.check_for_another_script(self) {
-  @wear_file.check_lock() catch e {
+fn Switcher.check_for_another_script(edit self) {
+  @wear_file.look_for_lock() catch e {
     if e.reason is :changed { fail e }
   }
 }
@@ -278,7 +290,9 @@ spec fn is_needed(command: Command, current: Routing?, wanted: Routing) -> Bool 
   }
 }
 
-spec fn has_lock() -> Bool { last WearFile.check_lock returned _ }
+spec fn has_lock() -> Bool {
+  last WearFile.check_lock returned _ and last WearFile.look_for_lock returned _
+}
 
 spec fn steps_taken() -> Int { Device.send.calls.size + Switcher.settle.calls.size }
 

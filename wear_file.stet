@@ -2,6 +2,7 @@
 
 import grants
 import io
+import system
 import ./journal { DamagedWearFile, Record, Tally }
 import ./routing { Relay }
 
@@ -23,6 +24,7 @@ InUse is Shown {
 pub type WearFile {
   folder: grants.Writable,
   lock: io.File,
+  lock_loss: system.FsError? = none,  // how the lock was first found to be lost
   tallies: Map<Relay, Tally>,
 
   // This is none at the start and after a failure, when the file may end in bytes that are torn or
@@ -34,9 +36,12 @@ pub type WearFile {
 }
   // Unless the last write failed, a restart would read back just the tallies that are in memory.
   claim if @journal is not none { journal.spells(@written, @tallies) }
-  claim every method {
-    if succeeds { @journal is not none }
+  claim every method except [check_lock, look_for_lock] {
+    if succeeds { @journal is not none and @has_kept_lock() }
   }
+
+  // A lock that has been found lost stays lost.
+  claim every method { (old self).has_kept_lock() or not @has_kept_lock() }
 
 type OpenJournal { file: io.File, left_as: io.Stat, records_left: Int }
 
@@ -78,9 +83,37 @@ pub fn open(take folder: grants.Writable) -> WearFile fails InUse | DamagedWearF
 
 // A lock only keeps other scripts out while its file is in the folder. This fails with `:missing`
 // if that's gone, and with `:changed` if there's a new one, which another script may have locked.
-pub fn WearFile.check_lock(self) fails io.Error {
-  named = @folder.readable.stat(lock_name) else fail @lock.error(:missing)
-  if not named.is_same_file(@lock.stat()) { fail @lock.error(:changed) }
+pub fn WearFile.look_for_lock(edit self) fails io.Error {
+  claim @has_only_looked(old self)
+  claim @has_kept_lock()
+    == ((old self).has_kept_lock() and not (fails io.Error(e) and is_loss(e.reason)))
+  claim if succeeds {
+    any grants.Readable.stat(_, name) returned found { name == lock_name and found is not none }
+  }
+
+  {
+    named = @folder.readable.stat(lock_name) else fail @lock.error(:missing)
+    if not named.is_same_file(@lock.stat()) { fail @lock.error(:changed) }
+  } catch e {
+    if is_loss(e.reason) { @lock_loss = @lock_loss else e.reason }
+    fail e
+  }
+}
+
+// The last two mean that a file, or a loop of links, has taken the folder's place. Any other
+// failure is the disk's, and may pass.
+fn is_loss(reason: system.FsError) -> Bool {
+  reason is :missing | :changed | :not_folder | :invalid
+}
+
+// Also fails if the lock was lost earlier and has been put back, since another script may have
+// moved relays meanwhile.
+pub fn WearFile.check_lock(edit self) fails io.Error {
+  claim @has_only_looked(old self)
+  claim succeeds == (WearFile.look_for_lock returned _ and @has_kept_lock())
+
+  @look_for_lock()
+  if @lock_loss is some(reason) { fail @lock.error(reason) }
 }
 
 pub fn WearFile.tally(self, relay: Relay) -> Tally { @tallies.get(relay) else Tally {} }
@@ -192,6 +225,13 @@ fn WearFile.save(edit self, relay: Relay, tally: Tally) fails io.Error {
 // If something else has moved, replaced or written the wear file, an append to it could be lost.
 fn WearFile.is_untouched(self, open: OpenJournal) -> Bool fails io.Error {
   @folder.readable.stat(file_name) == open.left_as
+}
+
+pub spec fn WearFile.has_kept_lock(self) -> Bool { @lock_loss is none }
+
+// Nothing has changed, unless the lock has been found lost.
+pub spec fn WearFile.has_only_looked(self, was: WearFile) -> Bool {
+  identical(self, WearFile { ..was, lock_loss: @lock_loss })
 }
 
 // Only this relay's tally differs from what it was, and by these amounts.
