@@ -1,7 +1,7 @@
 import file_details
 import grants
 import io
-import relays { Connection, Device, DeviceError, FakeMatrix, Layout, Switcher, Wear }
+import relays { Connection, Device, DeviceError, FakeMatrix, Interrupted, Layout, Switcher, Wear }
 import system { FakeDisk }
 import tasks
 import ./bench { at, link, settle_time, start }
@@ -110,11 +110,11 @@ test "a call that ran out of time has changed no count after a restart" {
   switcher.switch_to([link("psu", "dut")])
   before = switcher.wear()
 
-  expect tasks.limit_waits(0s, () => if each(false, true) {
-    switcher.record_replacement(link("psu", "dut"))
+  tasks.limit_waits(0s, () => if each(false, true) {
+    expect switcher.record_replacement(link("psu", "dut")) fails io.Error { reason: :canceled, .. }
   } else {
-    switcher.switch_to([link("psu", "dut"), link("psu", "scope")])
-  }) fails io.Error { reason: :canceled, .. }
+    expect switcher.switch_to([link("psu", "dut"), link("psu", "scope")]) fails Interrupted {}
+  })
 
   _ = take switcher
   expect Device.closed.keys() == [at(1, 1)] and start().wear() == before
