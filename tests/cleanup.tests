@@ -4,7 +4,7 @@ import relays { Device, DeviceError, Interrupted, Layout, Readback }
 import sim
 import system { FakeDisk }
 import tasks
-import ./either_bench { Call, Either, start }
+import ./either_bench { Call, Either, Stop, start, stop_after }
 import ./readback_bench { layout, link_time, matrix, path, settle_time }
 
 with Device, Readback = matrix()
@@ -12,15 +12,6 @@ with Fs, Disk, FileInfo, FileControl = FakeDisk.new()
 
 // This is README's `clean_up`.
 fn clean_up(edit switcher: Either) { tasks.uncanceled(forever, () => switcher.switch_to([])) }
-
-type Stop = deadline | cancel
-
-fn stop_after<E>(stop: Stop, time: Duration, work: fn() fails E) fails E {
-  match stop {
-    :deadline => tasks.limit_waits(time, work)
-    :cancel => tasks.cancel_when(work, () => { _ = tasks.sleep(time) })
-  }
-}
 
 test "the cleanup outlasts a long answer time" {
   var switcher = start(layout(), 5s)

@@ -1,7 +1,8 @@
-// Lets one test drive a Switcher or a ReadbackSwitcher.
+// Lets one test drive a Switcher or a ReadbackSwitcher, and stop it by a deadline or a cancel.
 
 import grants
 import relays { Connection, Layout, ReadbackSwitcher, Switcher, Wear }
+import tasks
 
 pub type Either = plain(Switcher) | asking(ReadbackSwitcher)
 
@@ -48,5 +49,14 @@ pub fn Either.wear(self) -> List<Wear> {
   match self {
     :plain(switcher) => switcher.wear()
     :asking(switcher) => switcher.wear()
+  }
+}
+
+pub type Stop = deadline | cancel
+
+pub fn stop_after<E>(stop: Stop, time: Duration, work: fn() fails E) fails E {
+  match stop {
+    :deadline => tasks.limit_waits(time, work)
+    :cancel => tasks.cancel_when(work, () => { _ = tasks.sleep(time) })
   }
 }
