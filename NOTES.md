@@ -18,11 +18,13 @@
 11. When either succeeds, every connection that it was given is made, or broken, and has settled.
 12. After a deadline or a cancel, the cleanup that README.md shows opens every relay, whatever the answer time and the number of connections, and even if the matrix is silent.
 13. A script that has once found its lock lost never closes a relay again, until it opens a new Switcher.
+14. Any call that can move relays, and that's stopped by a deadline or a cancel, fails with `Interrupted`, even if that falls in a save.
 
 ## Other rules
 - A name may be used once among the rows and once among the columns. The settle time, the rated life and any answer time have to be more than zero, and the command time can't be negative.
 - A request with an unknown name, or with two rows on one column, is refused whole and changes nothing, except that `disconnect` may name several rows of a column. A connection that's listed twice counts once.
-- A switch that's canceled or out of time stops at its next wait, and fails with `Interrupted`. With a command time there's a wait after each command and before `ROUT:OPEN:ALL`, so it may leave old paths closed.
+- A switch that's canceled or out of time stops at its next wait, which may be a save. With a command time there's a wait after each command and before `ROUT:OPEN:ALL`, so it may leave old paths closed.
+- A disk that fails is an `io.Error`, even past a deadline. So is a `record_replacement` that's canceled or out of time.
 - What's said here of a switch's deadlines, lock and saves goes for `connect` and `disconnect` too. If the connections are unknown and there's no answer time, `disconnect` waits a command time before its first open.
 - Opening a Switcher doesn't touch the device, and nor does dropping one. Relays stay as the script left them.
 - While one script has the wear folder, another's `Switcher.open` fails at once with `InUse`, even if it only wants the counts.

@@ -131,7 +131,7 @@ A switch waits one command time after each command, and one more before `ROUT:OP
     tmp/demo "$(tty)" tmp/wear
 
 ## After a deadline or a cancel
-A call that's stopped may leave relays closed, and a plain switch to nothing would be stopped too. **Switch to nothing inside `tasks.uncanceled(forever, …)`,** as `clean_up` does above, with or without an answer time. If the matrix is silent, that fails with a `DeviceError`, but only after it has opened every relay. Only a program's own code may call `tasks.uncanceled`, so a package has to leave the cleanup to its script.
+A call that can move relays fails with `Interrupted` if it's stopped. It may leave relays closed, and a plain switch to nothing would be stopped too. **Switch to nothing inside `tasks.uncanceled(forever, …)`,** as `clean_up` does above, with or without an answer time. If the matrix is silent, that fails with a `DeviceError`, but only after it has opened every relay. It opens none while there's a new wear.lock in place of the script's own, since they may be another script's. Only a program's own code may call `tasks.uncanceled`, so a package has to leave the cleanup to its script.
 
 You needn't allow it a time, since each of its waits has a limit of its own. But if something else will end the script, such as a grace period in `until_signal` other than `forever`, this is enough:
 
@@ -245,6 +245,7 @@ A Switcher keeps its own record of the connections, and the rules for no answer 
 - With an answer time: that a switch, `connect` or `disconnect` succeeds on a working matrix, which lines it sends, what `WrongRelays` lists, and what happens with no answer. Those are compared with a model.
 - That a ReadbackSwitcher uses the layout and the answer time that it's given, and that its `open`, `connections()`, `plan` and calls about wear work as a Switcher's do.
 - That a late answer is refused, that an old one is never taken, and that a relay which is found open settles before a close, or before a `disconnect` of it returns.
+- That a call which is stopped fails with `Interrupted`, wherever that falls, and that a real disk failure doesn't.
 - That the cleanup above opens every relay after a deadline or a cancel, and within the time that's given for it. The example is also stopped by a real Ctrl-C, with a silent matrix.
 - That a `disconnect` from an unknown state gets past a line that was cut short.
 - That the waits make each open arrive a settle time before any later close, and how long a whole call takes. That's tested on simulated links of uneven speed, with deadlines, failed writes and kills.

@@ -27,7 +27,7 @@ pub type Step = plan.Step
 pub type DamagedWearFile = journal.DamagedWearFile
 pub type InUse = wear_file.InUse
 
-// The task was canceled, or ran out of time, while it waited for the link or the relays.
+// The task was canceled, or ran out of time, while it waited for the link, the relays or a save.
 pub data Interrupted {}
 
 Interrupted is Shown {
@@ -271,9 +271,18 @@ fn Switcher.check_for_another_script(edit self) {
 fn Switcher.close(edit self, relay: Relay) {
   claim before Device.send(_) { WearFile.expect_closure(_, relay) returned _ }
 
-  @wear_file.expect_closure(relay)
-  Device.send(:close(relay))
-  as_cleanup(() => @wear_file.confirm_closure(relay))
+  {
+    @wear_file.expect_closure(relay)
+    Device.send(:close(relay))
+    as_cleanup(() => @wear_file.confirm_closure(relay))
+  } catch io.Error(e) {
+    // A deadline that falls during a save makes it `:busy`, but so can the disk.
+    if e.reason is :canceled or e.reason is :busy and @wear_file.is_stopped() {
+      fail Interrupted {}
+    }
+
+    fail e
+  }
 }
 
 // These connections are made and no others. The type's first claim says that the relays agree.

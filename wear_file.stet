@@ -116,6 +116,14 @@ pub fn WearFile.check_lock(edit self) fails io.Error {
   if @lock_loss is some(reason) { fail @lock.error(reason) }
 }
 
+// Whether a wait has been stopped by a deadline or a cancel. Every later wait is then, even a read.
+// `tasks.is_canceled` would need a grant that scripts with no answer time don't give.
+pub fn WearFile.is_stopped(self) -> Bool {
+  var byte: [u8; 1] = [0]
+  _ = @lock.read_at(0, edit byte) catch e { return e.reason is :canceled }
+  false
+}
+
 pub fn WearFile.tally(self, relay: Relay) -> Tally { @tallies.get(relay) else Tally {} }
 
 // Saves that a relay is about to be closed. If this fails, the relay has to stay open.
@@ -210,7 +218,15 @@ fn WearFile.save(edit self, relay: Relay, tally: Tally) fails io.Error {
     OpenJournal { file: open.file, left_as, records_left: open.records_left - 1 }
   } else {
     snapshot = journal.snapshot(@tallies)
-    @folder.save(file_name, snapshot)
+    @folder.save(file_name, snapshot) catch e {
+      // If it's stopped in its last sync, that's reported as `:other`, as a failing disk is.
+      fail if e.reason is :other and @is_stopped() {
+        io.Error { ..e, reason: :canceled }
+      } else {
+        e
+      }
+    }
+
     @written = proof_only(snapshot.bytes)
     file = @folder.open(file_name, :write, none)
     left_as = file.stat()
