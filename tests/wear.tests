@@ -154,3 +154,14 @@ test "the wear folder may be a symbolic link, but not a broken one" {
   _ = take second
   expect start().wear_of(link("psu", "dut")).closures == 3
 }
+
+test "a lock that's a symbolic link is refused, broken or not, and left as it is" {
+  is_broken = each(false, true)
+  io.make_folders("wear")
+  if not is_broken { io.save("wear/real.lock", "") }
+  file_details.make_symlink("real.lock", "wear/wear.lock")
+
+  expect start() fails io.Error { path: "wear.lock", reason: :link, .. }
+  expect file_details.link_target("wear/wear.lock") == "real.lock".bytes
+  expect io.exists("wear/real.lock") == not is_broken
+}
