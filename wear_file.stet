@@ -56,6 +56,13 @@ pub fn open(take folder: grants.Writable) -> WearFile fails InUse | DamagedWearF
     }
   }
 
+  // Nor is any file opened, or created, through a link.
+  claim before grants.Writable.open(_, opened, _, _) {
+    any grants.Readable.stat(_, name) returned found {
+      name == opened and not (found is some(stat) and stat.kind == :link)
+    }
+  }
+
   // The counts are the file's. They only start from zero if nothing has its name.
   claim if succeeds {
     (any grants.Readable.read(_) returned contents {
