@@ -36,7 +36,7 @@
 - A rollback's closures are counted like any others. If the connections weren't known at `begin`, it leaves everything open. With an answer time, it returns to what `begin`'s first answer showed, unless that called for opening everything.
 - A commit or a rollback that fails still ends its transaction.
 - Counts belong to a relay's row and column numbers, and not to their names. Those of relays outside a script's layout are kept.
-- If wear.txt is a symbolic link, broken or not, `Switcher.open` fails with an `io.Error` that names it, and leaves it as it is. If it becomes one during a run, saves fail. The folder may be a link, unless that's broken.
+- If wear.txt or wear.lock is a symbolic link, broken or not, `Switcher.open` fails with an `io.Error` that names it, and leaves it as it is. If wear.txt becomes one during a run, saves fail, and if wear.lock does, it counts as a new lock file. The folder may be a link, unless that's broken.
 - A missing wear file means that every count is zero. A damaged one is refused and left as it is, except that a bad end of its journal is dropped, as a write that a crash tore. If that end has over 32 bytes, not counting a last newline, or goes on past a whole record, it may have been two records, so it's damage.
 
 ## Other rules, with an answer time

@@ -91,7 +91,7 @@ fn main() {
 
 Both examples fail if nothing has the device's name when they check it, or it's a broken link. A plain file that's already there is taken for the device, so remove any that was left in its place.
 
-Give each matrix one wear folder, and name it by its full path in all of its scripts. The folder's lock is what keeps two scripts from switching at once. It ends with its script, so wear.lock never needs removing. The folder may be a symbolic link, but opening fails if wear.txt is one.
+Give each matrix one wear folder, and name it by its full path in all of its scripts. The folder's lock is what keeps two scripts from switching at once. It ends with its script, so wear.lock never needs removing. The folder may be a symbolic link, but opening fails if wear.txt or wear.lock is one.
 
 **Scripts with different wear folders aren't kept apart,** so they can join two sources. Don't move the folder while a script runs, either. Once a call finds it or wear.lock removed or replaced, the script closes no relay and saves nothing until it opens a new Switcher, even if that's put back. But if it's away and back between two calls, or within one wait, the script won't notice, though another may have switched meanwhile.
 
@@ -235,7 +235,7 @@ A Switcher keeps its own record of the connections, and the rules for no answer 
 - With an answer time, a closure is taken back just when that call's check shows the relay open. If the call fails before it has that answer, the closure stays counted, even for a dead relay.
 - No relay is closed and nothing is saved unless the wear folder's lock has passed a check during that call.
 - A close is saved as unconfirmed before it's sent. A save that succeeds has written and synced bytes that read back as just the counts in memory, however large they are.
-- Opening a Switcher takes the lock, and then reads the counts from the wear file. They only start from zero if there's no such file, and it fails if that's a symbolic link.
+- Opening a Switcher takes the lock, and then reads the counts from the wear file. They only start from zero if there's no such file, and it fails if it finds that file or the lock to be a symbolic link.
 - A bad line in the file is refused, unless it's at the very end and too short to have been two records. That's taken for a write that a crash cut short. A line that's missing altogether isn't noticed.
 - Each relay gets the totals in its latest record, so reading the records again counts nothing twice.
 - `wear()` has every relay, and it and `wear_of` give each its own names and counts. `near_rated_life` lists just those that have reached the percentage.

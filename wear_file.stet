@@ -46,7 +46,7 @@ pub type WearFile {
 type OpenJournal { file: io.File, left_as: io.Stat, records_left: Int }
 
 pub fn open(take folder: grants.Writable) -> WearFile fails InUse | DamagedWearFile | io.Error {
-  claim before grants.Readable.stat(_, _) { Disk.lock returned :done }
+  claim before grants.Readable.stat(_, name) { name == lock_name or Disk.lock returned :done }
   claim before grants.Readable.read(_, name) { name == file_name and Disk.lock returned :done }
 
   // What's read is the file that a save would replace, and not one that a link leads to.
@@ -71,6 +71,7 @@ pub fn open(take folder: grants.Writable) -> WearFile fails InUse | DamagedWearF
   }
 
   folder.make_folders(".")
+  _ = stat_unless_link(folder.readable, lock_name)
   lock = folder.open(lock_name, :open_or_create, none)
   match Disk.lock(lock.handle, 0, 1, :exclusive) {
     :done => {}
@@ -78,14 +79,19 @@ pub fn open(take folder: grants.Writable) -> WearFile fails InUse | DamagedWearF
     :failed(reason) => fail lock.error(reason)
   }
 
-  // A read would follow a link, and take a broken one for a missing file.
-  records = match folder.readable.stat(file_name) {
+  records = match stat_unless_link(folder.readable, file_name) {
     none => []
-    some(stat) if stat.kind is :link => fail io.Error { path: file_name, reason: :link }
     some(_) => journal.parse(folder.readable.read(file_name))
   }
 
   WearFile { folder, lock, tallies: journal.replay(records) }
+}
+
+// Opening or reading a file would follow a link, and take a broken one for a missing file.
+fn stat_unless_link(folder: grants.Readable, name: Str) -> io.Stat? fails io.Error {
+  found = folder.stat(name)
+  if found is some(stat) and stat.kind is :link { fail io.Error { path: name, reason: :link } }
+  found
 }
 
 // A lock only keeps other scripts out while its file is in the folder. This fails with `:missing`

@@ -77,6 +77,17 @@ with tempfile.TemporaryDirectory() as folder:
         os.remove(wear_file)
     os.rename(f"{folder}/wear/real.txt", wear_file)
 
+    # So is a link in place of the lock, and a broken one's file isn't created.
+    lock_file = f"{folder}/wear/wear.lock"
+    os.rename(lock_file, f"{folder}/wear/real.lock")
+    for target in ["real.lock", "moved.lock"]:
+        os.symlink(target, lock_file)
+        refused = subprocess.run(command(), capture_output=True, text=True)
+        assert refused.returncode == 1 and "wear.lock\": it's a symbolic link" in refused.stderr
+        assert take_commands() == [] and os.readlink(lock_file) == target
+        os.remove(lock_file)
+    assert not os.path.exists(f"{folder}/wear/moved.lock")
+
     for kill in range(KILLS):
         with subprocess.Popen(command(), stdout=subprocess.DEVNULL) as process:
             assert select.select([matrix], [], [], 30)[0]
