@@ -234,6 +234,7 @@ A Switcher keeps its own record of the connections, and the rules for no answer 
 - A relay's count in memory goes up by one for each close that the device accepts, and `unconfirmed` does for each that fails. Only `record_replacement` resets them, and only for its own relay.
 - With an answer time, a closure is taken back just when that call's check shows the relay open. If the call fails before it has that answer, the closure stays counted, even for a dead relay.
 - No relay is closed and nothing is saved unless the wear folder's lock has passed a check during that call.
+- Once a check has found the lock lost, no later call closes a relay or saves anything. Telling a loss from a passing fault is only tested.
 - A close is saved as unconfirmed before it's sent. A save that succeeds has written and synced bytes that read back as just the counts in memory, however large they are.
 - Opening a Switcher takes the lock, and then reads the counts from the wear file. They only start from zero if there's no such file, and it fails if it finds that file or the lock to be a symbolic link.
 - A bad line in the file is refused, unless it's at the very end and too short to have been two records. That's taken for a write that a crash cut short. A line that's missing altogether isn't noticed.
@@ -253,7 +254,7 @@ A Switcher keeps its own record of the connections, and the rules for no answer 
 - That after a deadline or one disk fault, a restart has just the counts that the script had.
 - That a save leaves every count in the wear file, even if something else has moved or changed it.
 - That the checksum notices damage. Damage to just the file's last record looks like a torn write.
-- That scripts which share a wear folder take turns. That one whose lock is removed notices, has no switch succeed, and leaves the next one's relays and counts alone. A write that's already under way at that moment can't be stopped.
+- That scripts which share a wear folder take turns. That one whose lock is removed notices, has no switch succeed even if it's put back, and leaves the next one's relays and counts alone. A write that's already under way at that moment can't be stopped.
 - That a Transaction can't be dropped or used twice, and a Switcher can't be copied. The compiler enforces those, and a test has it refuse such scripts.
 - That a wear folder may be a link, and that a refused link is left as it is.
 - That the examples here and the demos fail, and create no device, if the matrix is unplugged.

@@ -213,6 +213,7 @@ fn Switcher.carry_out(edit self, steps: [Step], has_just_answered: Bool) {
   @check_for_another_script()
   for step in steps {
     invariant counts_each_close(old @wear_file, @wear_file)
+    invariant (old @wear_file).has_kept_lock() or not @wear_file.has_kept_lock()
 
     match step {
       :send(command) => @send(command, has_just_answered)
