@@ -1,8 +1,7 @@
 # Notes
 
 ## Open questions
-- **Should `connect` be refused when another row has the column?** It is, with `two_sources`, since it may open nothing and rule 1 comes first. Disconnect the other row, and then connect. With an answer time, a list that isn't empty is also refused while any other column has two rows, since a close could carry both sources further.
-- **With no answer time, what should the two calls do in a new script, or after a failure?** Any column may be taken then, so `connect` sends nothing and fails with `ConnectionsUnknown`, unless its list is empty. A switch has to come first. `disconnect` opens every relay that it's given, and the connections stay unknown. It sends its first open twice, since one may be lost on the end of a line that was cut short.
+None.
 
 ## Rules that must always hold
 1. Two sources are never on one column at once, even for a moment. With a true command time, that's so at the matrix itself, however many commands a switch has.
@@ -16,13 +15,14 @@
 9. An answer that's left over from a failed call or a killed script is never taken for a new one, if it comes within the answer time or before the next call starts.
 10. `connect` and `disconnect` move no relay that they weren't given. `connect` opens nothing, and `disconnect` closes nothing.
 11. When either succeeds, every connection that it was given is made, or broken, and has settled.
-12. After a deadline or a cancel, the cleanup that README.md shows opens every relay, whatever the answer time and the number of connections, and even if the matrix is silent.
+12. After a deadline or a cancel, the cleanup that README.md shows opens every relay, whatever the answer time and the number of connections, and even if the matrix is silent. Only a new lock file stops it, as below.
 13. A script that has once found its lock lost never closes a relay again, until it opens a new Switcher.
 14. Any call that can move relays, and that's stopped by a deadline or a cancel, fails with `Interrupted`, even if that falls in a save.
 
 ## Other rules
 - A name may be used once among the rows and once among the columns. The settle time, the rated life and any answer time have to be more than zero, and the command time can't be negative.
 - A request with an unknown name, or with two rows on one column, is refused whole and changes nothing, except that `disconnect` may name several rows of a column. A connection that's listed twice counts once.
+- With no answer time, a `connect` of an empty list succeeds even if the connections are unknown.
 - A switch that's canceled or out of time stops at its next wait, which may be a save. With a command time there's a wait after each command and before `ROUT:OPEN:ALL`, so it may leave old paths closed.
 - A disk that fails is an `io.Error`, even past a deadline. So is a `record_replacement` that's canceled or out of time.
 - What's said here of a switch's deadlines, lock and saves goes for `connect` and `disconnect` too. If the connections are unknown and there's no answer time, `disconnect` waits a command time before its first open.
