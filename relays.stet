@@ -61,6 +61,7 @@ pub unique type Switcher {
   claim every method {
     (old @wear_file).has_kept_lock() or not @wear_file.has_kept_lock()
   }
+
   claim every method {
     before Device.send(command) { command is not :close(_) or (old @wear_file).has_kept_lock() }
   }
@@ -203,7 +204,8 @@ fn Switcher.carry_out(edit self, steps: [Step], has_just_answered: Bool) {
 
   // No relay closes, and no switch succeeds, once the lock is found to be lost.
   claim before Device.send(command) { command is not :close(_) or has_lock() }
-  claim if succeeds { has_lock() and @wear_file.has_kept_lock() }
+  claim if succeeds { has_lock() }
+  claim if succeeds { @wear_file.has_kept_lock() }
 
   // The counts are right even if the call fails.
   claim counts_each_close(old @wear_file, @wear_file)

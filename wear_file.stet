@@ -63,6 +63,8 @@ pub fn open(take folder: grants.Writable) -> WearFile fails InUse | DamagedWearF
     }
   }
 
+  claim if succeeds { grants.Writable.open(_, lock_name) returned _ }
+
   // The counts are the file's. They only start from zero if nothing has its name.
   claim if succeeds {
     (any grants.Readable.read(_) returned contents {
