@@ -231,6 +231,7 @@ fn Switcher.carry_out(edit self, steps: [Step], has_just_answered: Bool) {
 // script that's killed would leave the next one a queue of unknown length.
 fn Switcher.send(edit self, command: Command, has_just_answered: Bool) {
   claim if succeeds { WearFile.save never failed }
+  claim counts_each_close(old @wear_file, @wear_file)
   claim before Timer.sleep(time) { time == old @layout.command_time and time > 0s }
   claim Timer.sleep.calls.size <= if command is :open_all { 2 } else { 1 }
 
