@@ -2,7 +2,7 @@ fn bench() -> Layout {
   Layout(["psu", "siggen"], ["dut", "scope", "meter"], 10ms, 1000)
 }
 
-fn link(row: Str, column: Str) -> Connection { Connection { row, column } }
+fn path(row: Str, column: Str) -> Connection { Connection { row, column } }
 
 test "a layout that makes no sense is refused" {
   expect Layout(["a", "b", "a"], ["x"], 1ms, 1) fails :repeated_row("a")
@@ -25,26 +25,26 @@ test "an answer time has to be more than zero" {
 
 test "a row and a column may share a name" {
   layout = Layout(["a", "b"], ["b"], 1ms, 1)
-  expect layout.relay(link("b", "b")) == Relay { row: 2, column: 1 }
+  expect layout.relay(path("b", "b")) == Relay { row: 2, column: 1 }
 }
 
 test "rows and columns are numbered from 1" {
-  expect bench().relay(link("psu", "meter")) == Relay { row: 1, column: 3 }
-  expect bench().connection(Relay { row: 2, column: 1 }) == link("siggen", "dut")
+  expect bench().relay(path("psu", "meter")) == Relay { row: 1, column: 3 }
+  expect bench().connection(Relay { row: 2, column: 1 }) == path("siggen", "dut")
 }
 
 test "a source may feed several columns, and a repeat is ignored" {
-  routing = route(bench(), [link("psu", "scope"), link("psu", "dut"), link("psu", "scope")])
+  routing = route(bench(), [path("psu", "scope"), path("psu", "dut"), path("psu", "scope")])
   expect routing.relays() == [Relay { row: 1, column: 2 }, Relay { row: 1, column: 1 }]
 }
 
 test "a name that the matrix doesn't have is refused" {
-  expect route(bench(), [link("dut", "dut")]) fails :unknown_row("dut")
-  expect route(bench(), [link("psu", "psu")]) fails :unknown_column("psu")
+  expect route(bench(), [path("dut", "dut")]) fails :unknown_row("dut")
+  expect route(bench(), [path("psu", "psu")]) fails :unknown_column("psu")
 }
 
 test "two sources on one column are refused, by name" {
-  wanted = [link("psu", "dut"), link("psu", "scope"), link("siggen", "dut")]
+  wanted = [path("psu", "dut"), path("psu", "scope"), path("siggen", "dut")]
   _ = route(bench(), wanted) catch refusal {
     expect "{refusal}" == "psu and siggen can't both be connected to dut"
   }
@@ -52,4 +52,4 @@ test "two sources on one column are refused, by name" {
   expect route(bench(), wanted) fails :two_sources(_, _)
 }
 
-expect "{link("psu", "dut")}" == "psu to dut"
+expect "{path("psu", "dut")}" == "psu to dut"

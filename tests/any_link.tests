@@ -1,20 +1,16 @@
 // Runs generated scripts over links of any speed up to the command time, and checks what reaches
 // the matrix and when.
 
-import grants
-import relays {
-  Command, Connection, ConnectionsUnknown, Device, DeviceError, FakeMatrix, Layout, Refusal,
-  Switcher,
-}
+import relays { Command, Connection, ConnectionsUnknown, Device, DeviceError, Refusal, Switcher }
 import sim
 import system { FakeDisk }
 import tasks
-import ./bench { expect_opens_to_settle, link, settle_time }
+import ./bench { expect_opens_to_settle, layout, matrix, path, settle_time, start_timed }
 
-with Device = FakeMatrix(release_time: settle_time)
+with Device = matrix(link: 0s)
 with Fs, Disk, FileInfo, FileControl = FakeDisk.new()
 
-type Row = psu | siggen
+type Row = Int where 1 <= it <= 2
 type Paths = [Row?; 5]  // Each column's source.
 type Call = switch_to | begin_and_commit | begin_and_roll_back | connect | disconnect
 type Few = Int where 0 <= it <= 5
@@ -24,12 +20,7 @@ type Script = List<Action> where it.size <= 10
 type Requests = List<(Paths, u8?)> where it.size <= 6  // Each may have a deadline.
 type Milliseconds = Int where 0 <= it <= 40
 
-const columns: List<Text> = ["a", "b", "c", "d", "e"]
-
-fn start(command_time: Duration) -> Switcher {
-  layout = Layout(["psu", "siggen"], columns, settle_time, 1000, command_time)
-  Switcher.open(layout, grants.writable("wear"))
-}
+fn start_wide(command_time: Duration) -> Switcher { start_timed(layout(command_time, columns: 5)) }
 
 // Each command takes the whole command time, no time, or something between.
 shared type UnevenLink { command_time: Duration, writes_before_kill: Int? = none }
@@ -56,7 +47,7 @@ fn ask(edit switcher: Switcher, call: Call, wanted: [Connection]) {
 fn connections_of(paths: Paths) -> List<Connection> {
   var wanted = List<Connection>()
   for index, source in paths {
-    if source is some(row) { wanted.push(link(row.name, columns[index])) }
+    if source is some(row) { wanted.push(path(row, index + 1)) }
   }
 
   wanted
@@ -66,13 +57,12 @@ test "whatever stopped the last switch, each open settles before a later close a
   script: Script,
   milliseconds: Milliseconds,
 ) {
-  sim.set_max_delay(0ms)
   command_time = 1ms * milliseconds
-  var switcher = start(command_time)
+  var switcher = start_wide(command_time)
   for action in script {
     :ask(call, paths, trouble) = action else {
       _ = take switcher
-      switcher = start(command_time)
+      switcher = start_wide(command_time)
       continue
     }
 
@@ -100,10 +90,9 @@ test "waiting for the link changes no command and no count, and takes no longer 
   requests: Requests,
   milliseconds: Milliseconds,
 ) {
-  sim.set_max_delay(0ms)
   command_time = 1ms * milliseconds
   Device.link_time = command_time
-  var switcher = start(command_time)
+  var switcher = start_wide(command_time)
   for (paths, deadline) in requests {
     wanted = connections_of(paths)
     steps = switcher.plan(wanted)
@@ -124,7 +113,7 @@ test "waiting for the link changes no command and no count, and takes no longer 
   }
 
   _ = take switcher
-  for wear in start(command_time).wear() {
+  for wear in start_wide(command_time).wear() {
     expect wear.closures == Device.closures(wear.relay) and wear.unconfirmed == 0
   }
 }

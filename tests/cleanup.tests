@@ -1,11 +1,11 @@
 // The recommended way to open every relay after a deadline or a cancel.
 
-import relays { Device, DeviceError, Interrupted, Layout, Readback }
+import relays { Device, DeviceError, Interrupted, Readback }
 import sim
 import system { FakeDisk }
 import tasks
 import ./either_bench { Call, Either, Stop, start, stop_after }
-import ./readback_bench { layout, link_time, matrix, path, settle_time }
+import ./bench { layout, matrix, path }
 
 with Device, Readback = matrix()
 with Fs, Disk, FileInfo, FileControl = FakeDisk.new()
@@ -37,9 +37,7 @@ test "the cleanup opens every relay of a silent matrix" {
 }
 
 test "the cleanup opens 256 relays" {
-  columns = List.filled_by(256, index => "c{index + 1}")
-  wide = Layout(layout().rows, columns, settle_time, 1000, link_time)
-  var switcher = start(wide, each(none, some(2s)))
+  var switcher = start(layout(columns: 256), each(none, some(2s)))
   switcher.switch_to(List.filled_by(256, index => path(1, index + 1)))
   stop_after(each(Stop.all), 10ms, () => {
     expect tasks.sleep(1s) is not :woke
@@ -72,8 +70,7 @@ test "wherever a stop falls, and however slow or silent the matrix is, the clean
   Device.link_time = command_time
   Device.answer_delay = ((answer_time else command_time) - command_time) * answer_percent / 100
 
-  columns = List.filled_by(bench.columns, index => "c{index + 1}")
-  var switcher = start(Layout(layout().rows, columns, settle, 1000, command_time), answer_time)
+  var switcher = start(layout(command_time, 4, bench.columns, settle), answer_time)
   switcher.switch_to(List.filled_by(bench.columns, index => path(1, index + 1)))
   switcher.ask(:disconnect, [path(1, 1)])
 

@@ -1,30 +1,20 @@
 // Connecting and disconnecting with no answer time.
 
-import grants
 import io
 import relays { Command, Connection, ConnectionsUnknown, Device, DeviceError, Switcher }
-import sim
 import system { FakeDisk }
-import ./bench { at }
-import ./readback_bench { close, layout, link_time, matrix, open, open_all, path, settle_time }
+import ./bench {
+  at, close, counts, link_time, matrix, open, open_all, path, settle_time, start_timed,
+}
 
 with Device = matrix()
 with Fs, Disk, FileInfo, FileControl = FakeDisk.new()
 
-fn start() -> Switcher {
-  sim.set_max_delay(0ms)
-  Switcher.open(layout(), grants.writable("wear"))
-}
-
 fn start_on(paths: [Connection]) -> Switcher {
-  var switcher = start()
+  var switcher = start_timed()
   switcher.switch_to(paths)
   Device.lines = []
   switcher
-}
-
-fn closures(switcher: Switcher) -> List<(Connection, Int)> {
-  switcher.wear().filter(wear => wear.closures > 0).map(wear => (wear.connection, wear.closures))
 }
 
 test "connect closes just its own relays, and counts them" {
@@ -35,10 +25,10 @@ test "connect closes just its own relays, and counts them" {
   expect Clock.monotonic() - began == link_time * 2 + settle_time
   expect switcher.connections() == [path(1, 1), path(2, 2), path(1, 3)]
 
-  counts = closures(switcher)
+  before = counts(switcher.wear())
   _ = take switcher
-  expect counts == [(path(1, 1), 1), (path(1, 3), 1), (path(2, 2), 1)]
-  expect closures(start()) == counts
+  expect before == [(path(1, 1), 1, 0), (path(1, 3), 1, 0), (path(2, 2), 1, 0)]
+  expect counts(start_timed().wear()) == before
 }
 
 test "a connection that's there already, or listed twice, gets no extra command" {
@@ -56,7 +46,7 @@ test "connect is refused whole if another row has one of its columns" {
 
 test "a new script can't connect until it has switched" {
   Device.closed = Set.of([at(1, 1)])
-  var switcher = start()
+  var switcher = start_timed()
   expect switcher.connect([path(2, 1)]) fails ConnectionsUnknown {}
   expect switcher.connect([path(9, 1)]) fails :unknown_row("r9")
   switcher.connect([])
@@ -117,7 +107,7 @@ test "disconnect leaves a column alone if another row has it" {
 
 test "a new script's disconnect opens just what it's given, and the connections stay unknown" {
   Device.closed = Set.of([at(1, 1), at(2, 2)])
-  var switcher = start()
+  var switcher = start_timed()
   began = Clock.monotonic()
   switcher.disconnect([])
   switcher.disconnect([path(2, 2), path(3, 2), path(3, 2)])
@@ -151,7 +141,7 @@ test "a script whose lock was removed still disconnects, until another script st
   io.remove("wear/wear.lock")
   expect switcher.disconnect([path(2, 2)]) fails io.Error { reason: :missing, .. }
 
-  _ = start()
+  _ = start_timed()
   expect switcher.disconnect([path(1, 1)]) fails io.Error { reason: :changed, .. }
   expect Device.lines == [open(2, 2)]
 }

@@ -1,28 +1,24 @@
 // The rules that have to hold whatever fails.
 
-import relays { Command, Connection, Device, DeviceError, FakeMatrix, InUse, Interrupted, Switcher }
+import relays { Command, Connection, Device, DeviceError, InUse, Interrupted, Layout, Switcher }
 import sim { FaultKind }
 import system { FakeDisk }
 import tasks
-import ./bench { at, expect_opens_to_settle, link, settle_time, start }
+import ./bench { at, counts, expect_opens_to_settle, layout, matrix, path, start }
 
-with Device = FakeMatrix(release_time: settle_time)
+with Device = matrix(link: 0s)
 with Fs, Disk, FileInfo, FileControl = FakeDisk.new()
 
 fn sets() -> List<List<Connection>> {
-  [
-    [link("psu", "dut"), link("siggen", "scope")],
-    [link("siggen", "dut"), link("siggen", "scope")],
-    [link("psu", "dut"), link("load", "scope")],
-  ]
+  [[path(1, 1), path(2, 2)], [path(2, 1), path(2, 2)], [path(1, 1), path(3, 2)]]
 }
 
 // It carries on after a failure, as a stubborn script would.
-fn run_script(command_time: Duration = 0s) {
-  var switcher = start(command_time) catch _ { return }
+fn run_script(given: Layout = layout(0s)) {
+  var switcher = start(given) catch _ { return }
   for wanted in sets() {
     switcher.switch_to(wanted) catch _ { continue }
-    expect Device.closed == Set.of(wanted.map(path => switcher.layout.relay(path)))
+    expect Device.closed == Set.of(wanted.map(one => switcher.layout.relay(one)))
   }
 }
 
@@ -59,7 +55,7 @@ test "other faults join no sources, and neither add nor hide a closure" {
 test "faults and crashes do no harm on a slow link" {
   command_time = 100ms
   (Device.link_time, Device.close_link_time) = (command_time, 0s)
-  simulate(() => sim.with_crashes(() => run_script(command_time)))
+  simulate(() => sim.with_crashes(() => run_script(layout(command_time))))
   expect_opens_to_settle(Device.arrivals)
   expect_no_harm()
 }
@@ -67,8 +63,8 @@ test "faults and crashes do no harm on a slow link" {
 test "no single fault in a run's first switch or a later one does harm" {
   var switcher = start()
   switcher.switch_to([])
-  if each(false, true) { switcher.switch_to([link("psu", "dut")]) }
-  simulate(() => switcher.switch_to([link("siggen", "dut")]) catch _ {})
+  if each(false, true) { switcher.switch_to([path(1, 1)]) }
+  simulate(() => switcher.switch_to([path(2, 1)]) catch _ {})
   _ = take switcher
   Disk.restart(0)
   expect_no_harm()
@@ -76,11 +72,11 @@ test "no single fault in a run's first switch or a later one does harm" {
 
 test "no single fault in a disconnect or a connect does harm, or moves another relay" {
   var switcher = start()
-  switcher.switch_to([link("psu", "dut"), link("load", "meter")])
+  switcher.switch_to([path(1, 1), path(3, 3)])
   Device.commands = []
   simulate(() => {
-    switcher.disconnect([link("psu", "dut")]) catch _ {}
-    switcher.connect([link("siggen", "dut")]) catch _ {}
+    switcher.disconnect([path(1, 1)]) catch _ {}
+    switcher.connect([path(2, 1)]) catch _ {}
   })
 
   expect Device.commands.all(command => command == :open(at(1, 1)) or command == :close(at(2, 1)))
@@ -97,8 +93,15 @@ test "a power cut at any write leaves at most one closure unconfirmed" {
   expect start().wear().sum(wear => wear.unconfirmed) <= 1
 }
 
+// Relays that settle sooner leave more of the deadlines to fall in a save.
+fn use_quick_relays() -> Layout {
+  Device.release_time = 10ms
+  layout(0s, settle: 10ms)
+}
+
 test "a script that runs out of time still counts what it closed" {
-  simulate(only: [:slow], () => tasks.limit_waits(1ms * Sim.below(80), () => run_script()))
+  quick = use_quick_relays()
+  simulate(only: [:slow], () => tasks.limit_waits(1ms * Sim.below(80), () => run_script(quick)))
   expect_no_harm()
   expect start().wear().all(wear => wear.closures == Device.closures(wear.relay))
 }
@@ -107,7 +110,7 @@ test "a script that runs out of time still counts what it closed" {
 fn run_until_a_failure(edit switcher: Switcher) {
   {
     for wanted in sets() { switcher.switch_to(wanted) }
-    switcher.record_replacement(link("psu", "dut"))
+    switcher.record_replacement(path(1, 1))
   } catch _ {}
 }
 
@@ -127,14 +130,14 @@ test "after any one disk fault, a restart has just the counts that the script ha
 }
 
 test "after any deadline, a restart has just the counts that the script had" {
-  var switcher = start()
+  var switcher = start(use_quick_relays())
   began = Clock.monotonic()
   simulate(only: [:slow], () => {
     tasks.limit_waits(5ms * Sim.below(16), () => run_until_a_failure(edit switcher))
   })
 
   // A disk that stalls for all of a cleanup's 5 s fails the second save too, so it takes a third.
-  if Clock.monotonic() - began >= 5s { switcher.record_replacement(link("load", "meter")) }
+  if Clock.monotonic() - began >= 5s { switcher.record_replacement(path(3, 3)) }
   expect_a_restart_to_agree(switcher)
 }
 
@@ -151,7 +154,7 @@ SlowLink is Device {
 test "a script that's stopped during a close still saves that closure" {
   // The 501st closure of a run is saved in a snapshot, and those around it in the journal.
   earlier = each(0, 499, 500, 501)
-  wanted = [link("psu", "dut")]
+  wanted = [path(1, 1)]
   var switcher = start()
   switcher.switch_to([])
   for _ in 0..earlier {
@@ -179,7 +182,7 @@ test "scripts that run at the same time take turns" {
       }
 
       switcher.switch_to(wanted)
-      expect Device.closed == Set.of(wanted.map(path => switcher.layout.relay(path)))
+      expect Device.closed == Set.of(wanted.map(one => switcher.layout.relay(one)))
       return
     }
   }))

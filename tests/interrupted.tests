@@ -6,7 +6,7 @@ import sim
 import system { FakeDisk }
 import tasks
 import ./either_bench { Call, Stop, start, stop_after }
-import ./readback_bench { answer_time, layout, matrix, path }
+import ./bench { answer_time, counts, layout, matrix, path }
 
 with Device, Readback = matrix()
 with Fs, Disk, FileInfo, FileControl = FakeDisk.new()

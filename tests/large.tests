@@ -1,24 +1,19 @@
 // A matrix of a real size, with far more connections at once than the other tests have.
 
-import grants
 import random
-import relays { Connection, Device, FakeMatrix, Layout, Relay, Switcher }
+import relays { Connection, Device, Relay, Switcher }
 import system { FakeDisk }
-import ./bench { at, link, settle_time }
+import ./bench { at, layout, matrix, path, start }
 
-with Device = FakeMatrix(release_time: settle_time)
+with Device = matrix(link: 0s)
 with Fs, Disk, FileInfo, FileControl = FakeDisk.new()
 
 const row_count = 24
 const column_count = 300
 
-fn start() -> Switcher {
-  rows = List.filled_by(row_count, index => "source {index + 1}")
-  columns = List.filled_by(column_count, index => "pin {index + 1}")
-  Switcher.open(Layout(rows, columns, settle_time, 10_000_000), grants.writable("wear"))
-}
+fn start_large() -> Switcher { start(layout(0s, row_count, column_count)) }
 
-fn connection_of(relay: Relay) -> Connection { link("source {relay.row}", "pin {relay.column}") }
+fn connection_of(relay: Relay) -> Connection { path(relay.row, relay.column) }
 
 // Each column keeps its relay, gets another or is left open. They're listed in any order.
 fn next_set(edit rng: random.Rng, closed: Set<Relay>) -> List<Relay> {
@@ -34,7 +29,7 @@ fn next_set(edit rng: random.Rng, closed: Set<Relay>) -> List<Relay> {
 }
 
 test "each way to switch moves hundreds of relays, and just those that differ" {
-  var switcher = start(), rng = random.new(each(1, 2))
+  var switcher = start_large(), rng = random.new(each(1, 2))
   switcher.switch_to([])
 
   for round in 0..9 {
@@ -58,15 +53,15 @@ test "each way to switch moves hundreds of relays, and just those that differ" {
 
   _ = take switcher
   Disk.restart(0)
-  wear = start().wear()
+  wear = start_large().wear()
   expect wear.size == row_count * column_count
   expect wear.all(one => one.closures == Device.closures(one.relay) and one.unconfirmed == 0)
 }
 
 test "a fault at the end of a long request refuses all of it" {
-  var switcher = start()
-  wanted = List.filled_by(column_count, index => connection_of(at(1, index + 1)))
-  expect switcher.switch_to(wanted + [connection_of(at(2, 1))]) fails :two_sources(_, _)
-  expect switcher.switch_to(wanted + [link("source 1", "oven")]) fails :unknown_column("oven")
+  var switcher = start_large()
+  wanted = List.filled_by(column_count, index => path(1, index + 1))
+  expect switcher.switch_to(wanted + [path(2, 1)]) fails :two_sources(_, _)
+  expect switcher.switch_to(wanted + [path(1, 999)]) fails :unknown_column("c999")
   expect Device.commands.is_empty()
 }

@@ -6,9 +6,8 @@ import relays { ConnectionsUnknown, Device, Readback }
 import sim
 import system { FakeDisk }
 import tasks
-import ./bench { at }
+import ./bench { answer_time, at, layout, matrix, open, path, question }
 import ./either_bench { Call, Either, start }
-import ./readback_bench { answer_time, layout, matrix, open, path }
 
 with Device, Readback = matrix()
 with Fs, Disk, FileInfo, FileControl = FakeDisk.new()

@@ -1,13 +1,13 @@
 // People and other programs change the wear folder while a script is running.
 
 import io
-import relays { Connection, Device, FakeMatrix, InUse, Switcher }
+import relays { Connection, Device, InUse, Switcher }
 import sim
 import system { FakeDisk }
 import tasks
-import ./bench { at, layout, link, settle_time, start }
+import ./bench { at, layout, matrix, path, settle_time, start }
 
-with Device = FakeMatrix(release_time: settle_time)
+with Device = matrix(link: 0s)
 with Fs, Disk, FileInfo, FileControl = FakeDisk.new()
 
 test "a script whose lock was removed doesn't join its source to another script's" {
@@ -16,17 +16,17 @@ test "a script whose lock was removed doesn't join its source to another script'
   io.remove("wear/wear.lock")
 
   var second = start()
-  second.switch_to([link("siggen", "dut")])
+  second.switch_to([path(2, 1)])
   _ = take second
 
-  expect first.switch_to([link("psu", "dut")]) fails io.Error { path: "wear.lock", .. }
+  expect first.switch_to([path(1, 1)]) fails io.Error { path: "wear.lock", .. }
   expect Device.closed.keys() == [at(2, 1)] and not Device.has_joined_sources
-  expect start().wear_of(link("siggen", "dut")).closures == 1
+  expect start().wear_of(path(2, 1)).closures == 1
 }
 
 test "a script whose lock was removed still opens its relays, until another script starts" {
   var first = start()
-  first.switch_to([link("psu", "dut")])
+  first.switch_to([path(1, 1)])
   io.remove("wear/wear.lock")
   expect first.switch_to([]) fails io.Error { reason: :missing, .. }
   expect Device.closed.is_empty()
@@ -39,13 +39,13 @@ test "a script whose lock was removed still opens its relays, until another scri
 
 test "closures are still saved after an editor has kept the wear file as its backup" {
   var switcher = start()
-  switcher.switch_to([link("psu", "dut")])
+  switcher.switch_to([path(1, 1)])
   io.rename("wear/wear.txt", "wear/wear.txt~")
   io.save("wear/wear.txt", io.read("wear/wear.txt~"))
 
-  switcher.switch_to([link("siggen", "dut")])
+  switcher.switch_to([path(2, 1)])
   _ = take switcher
-  expect start().wear_of(link("siggen", "dut")).closures == 1
+  expect start().wear_of(path(2, 1)).closures == 1
 }
 
 type Meddling = remove_lock | replace_lock | swap_folder_for_a_copy
@@ -64,13 +64,13 @@ fn meddle(meddling: Meddling) {
   }
 }
 
-type Source = psu | siggen
+type Source = Int where 1 <= it <= 2
 type Slot = Int where 0 <= it < 2
 type Event = ask(Slot, Source?) | restart(Slot) | meddle(Meddling)
 type Events = List<Event> where it.size <= 14
 
-fn feeding_dut(source: Source?) -> List<Connection> {
-  if source is some(row) { [link(row.name, "dut")] } else { [] }
+fn feeding_c1(source: Source?) -> List<Connection> {
+  if source is some(row) { [path(row, 1)] } else { [] }
 }
 
 fn is_just_what_is_closed(connections: [Connection]) -> Bool {
@@ -83,12 +83,12 @@ test "whatever is done to the folder, no script spoils another's paths or counts
   for event in events {
     match event {
       :ask(slot, source) => if edit scripts[slot] is some(switcher) {
-        switcher.switch_to(feeding_dut(source)) catch io.Error(_) {
+        switcher.switch_to(feeding_c1(source)) catch io.Error(_) {
           expect owner != slot
           continue
         }
 
-        expect is_just_what_is_closed(feeding_dut(source))
+        expect is_just_what_is_closed(feeding_c1(source))
       }
       :restart(slot) => {
         scripts[slot] = none
@@ -114,20 +114,20 @@ test "whatever is done to the folder, no script spoils another's paths or counts
 test "a script that loses its lock in the middle of a switch joins no sources" {
   meddling = each(Meddling.all)
   var first = start()
-  first.switch_to([link("load", "scope")])
+  first.switch_to([path(3, 2)])
 
   simulate(
     only: [:slow],
     () => tasks.all(
-      () => first.switch_to([link("psu", "dut")]) catch io.Error(_) {},
+      () => first.switch_to([path(1, 1)]) catch io.Error(_) {},
       () => {
-        _ = tasks.sleep(5ms * Sim.below(4))
+        _ = tasks.sleep(settle_time / 2 * Sim.below(4))
         meddle(meddling)
         var second = start()
-        second.switch_to([link("siggen", "dut")])
+        second.switch_to([path(2, 1)])
       },
     ),
   )
 
-  expect not Device.has_joined_sources and is_just_what_is_closed([link("siggen", "dut")])
+  expect not Device.has_joined_sources and is_just_what_is_closed([path(2, 1)])
 }

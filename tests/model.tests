@@ -1,16 +1,15 @@
 // Runs generated scripts on a Switcher and on a plain model of the spec, and compares them.
 
-import relays { Connection, ConnectionsUnknown, Device, FakeMatrix, Refusal, Relay, Switcher }
+import relays { Connection, ConnectionsUnknown, Device, Refusal, Relay, Switcher }
 import sim
 import system { FakeDisk }
-import ./bench { at, link, settle_time, start }
+import ./bench { at, matrix, path, start }
 
-with Device = FakeMatrix(release_time: settle_time)
+with Device = matrix(link: 0s)
 with Fs, Disk, FileInfo, FileControl = FakeDisk.new()
 
-type Row = psu | siggen | load
-type Column = dut | scope | meter
-type Paths = List<(Row, Column)> where it.size <= 4
+type Number = Int where 1 <= it <= 3
+type Paths = List<(Number, Number)> where it.size <= 4
 type Way = directly | by_commit | then_roll_back
 type Action = ask(Paths, Way) | connect(Paths) | disconnect(Paths) | restart | power_cut
 type Script = List<Action> where it.size <= 12
@@ -18,12 +17,10 @@ type Script = List<Action> where it.size <= 12
 // `is_fresh` is true until a run's first switch, which opens whatever the last run left closed.
 type Model { closed: Set<Relay> = Set(), is_fresh: Bool = true, closures: List<Relay> = [] }
 
-fn relays_of(paths: Paths) -> Set<Relay> {
-  Set.of(paths.map(((row, column)) => at(Int(row) + 1, Int(column) + 1)))
-}
+fn relays_of(paths: Paths) -> Set<Relay> { Set.of(paths.map(((row, column)) => at(row, column))) }
 
 fn connections_of(paths: Paths) -> List<Connection> {
-  paths.map(((row, column)) => link(row.name, column.name))
+  paths.map(((row, column)) => path(row, column))
 }
 
 fn Model.go_to(edit self, wanted: Set<Relay>) {

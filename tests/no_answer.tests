@@ -3,8 +3,7 @@
 import relays { Device, DeviceError, Interrupted, Readback }
 import system { FakeDisk }
 import tasks
-import ./bench { at }
-import ./readback_bench { matrix, open, open_all, path, question, settle_time, start }
+import ./bench { at, matrix, open, open_all, path, question, settle_time, start_readback }
 
 with Device, Readback = matrix()
 with Fs, Disk, FileInfo, FileControl = FakeDisk.new()
@@ -25,7 +24,7 @@ FailsAfter is Readback {
 
 test "with no answer nothing more is sent, but a request for nothing still opens every relay" {
   Device.closed = Set.of([at(1, 1)])
-  var switcher = start()
+  var switcher = start_readback()
   with Readback = FailsAfter { answers: 0, is_silent: each(false, true) } {
     expect switcher.switch_to([path(2, 1)]) fails DeviceError { .. }
     expect Device.lines == [question]
@@ -40,7 +39,7 @@ test "with no answer nothing more is sent, but a request for nothing still opens
 test "the same goes for the answer after the opens" {
   wanted = each([path(2, 1)].list(), [])
   Device.closed = Set.of([at(1, 1)])
-  var switcher = start()
+  var switcher = start_readback()
   with Readback = FailsAfter { answers: 1, is_silent: each(false, true) } {
     expect switcher.switch_to(wanted) fails DeviceError { .. }
   }
@@ -52,21 +51,21 @@ test "the same goes for the answer after the opens" {
 
 test "a reading with no answer moves nothing" {
   Device.is_silent = true
-  var switcher = start()
+  var switcher = start_readback()
   expect switcher.take_reading() fails DeviceError { .. }
   expect Device.lines == [question]
 }
 
 test "a request for nothing sends no more once it has found a weld" {
   (Device.closed, Device.welded) = (Set.of([at(1, 1)]), Set.of([at(1, 1)]))
-  var switcher = start()
+  var switcher = start_readback()
   expect switcher.switch_to([]) fails relays.WrongRelays { .. }
   expect Device.lines == [question, open(1, 1), question]
 }
 
 test "a script that's out of time opens every path with no command time, or in a cleanup" {
   command_time = each(0s, 20ms)
-  var switcher = start(command_time: command_time)
+  var switcher = start_readback(command_time: command_time)
   switcher.switch_to([path(1, 1)])
   tasks.limit_waits(0s, () => {
     expect switcher.switch_to([]) fails Interrupted {}

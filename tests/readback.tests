@@ -4,9 +4,9 @@ import io
 import relays { Device, DeviceError, Readback, WrongRelays }
 import system { FakeDisk }
 import tasks
-import ./bench { at }
-import ./readback_bench {
-  answer_time, close, counts, link_time, matrix, open, open_all, path, question, settle_time, start,
+import ./bench {
+  answer_time, at, close, counts, link_time, matrix, open, open_all, path, question, settle_time,
+  start_readback,
 }
 
 with Device, Readback = matrix()
@@ -14,33 +14,33 @@ with Fs, Disk, FileInfo, FileControl = FakeDisk.new()
 
 test "wanted relays that an earlier script left closed stay closed" {
   Device.closed = Set.of([at(1, 1), at(2, 2)])
-  var switcher = start()
+  var switcher = start_readback()
   switcher.switch_to([path(1, 1), path(2, 2)])
   expect Device.lines == [question]
 
   switcher.switch_to([path(1, 1), path(3, 2)])
   expect Device.lines[1..] == [question, open(2, 2), question, close(3, 2), question]
-  expect counts(switcher) == [(path(3, 2), 1, 0)] and not Device.has_joined_sources
+  expect counts(switcher.wear()) == [(path(3, 2), 1, 0)] and not Device.has_joined_sources
   expect switcher.connections() == [path(1, 1), path(3, 2)]
 }
 
 test "nothing closes once a relay is found welded, but a request that includes it succeeds" {
   (Device.closed, Device.welded) = (Set.of([at(1, 1)]), Set.of([at(1, 1)]))
-  var switcher = start()
+  var switcher = start_readback()
   expect switcher.switch_to([path(2, 1), path(3, 3)]) fails WrongRelays {
     wrongly_closed: [at(1, 1)],
     wrongly_open: [],
   }
 
   expect Device.lines == [question, open(1, 1), question]
-  expect counts(switcher).is_empty() and switcher.connections() is none
+  expect counts(switcher.wear()).is_empty() and switcher.connections() is none
 
   switcher.switch_to([path(1, 1), path(3, 3)])
   expect Device.lines[3..] == [question, close(3, 3), question] and not Device.has_joined_sources
 }
 
 test "a switch goes by the matrix after it's been reset and switched by hand" {
-  var switcher = start()
+  var switcher = start_readback()
   switcher.switch_to([path(1, 1)])
   Device.reset()
   Device.closed.add(at(3, 2))
@@ -51,20 +51,20 @@ test "a switch goes by the matrix after it's been reset and switched by hand" {
 
   switcher.switch_to([path(1, 1)])
   expect Device.lines[1..] == [question, open(3, 2), question, close(1, 1), question]
-  expect counts(switcher) == [(path(1, 1), 2, 0)]
+  expect counts(switcher.wear()) == [(path(1, 1), 2, 0)]
 }
 
 test "two rows on a column, or a relay outside the layout, make it open everything" {
   Device.closed = Set.of(each([at(2, 1), at(1, 1)], [at(1, 1), at(5, 2)]))
-  var switcher = start()
+  var switcher = start_readback()
   switcher.switch_to([path(1, 1)])
   expect Device.lines == [question, open_all, question, close(1, 1), question]
-  expect counts(switcher) == [(path(1, 1), 1, 0)]
+  expect counts(switcher.wear()) == [(path(1, 1), 1, 0)]
 }
 
 test "a wanted relay that stays closed when everything is opened is reported" {
   (Device.closed, Device.welded) = (Set.of([at(1, 1), at(2, 1)]), Set.of([at(1, 1)]))
-  var switcher = start()
+  var switcher = start_readback()
   expect switcher.switch_to([path(1, 1)]) fails WrongRelays {
     wrongly_closed: [at(1, 1)],
     wrongly_open: [],
@@ -76,7 +76,7 @@ test "a wanted relay that stays closed when everything is opened is reported" {
 
 test "a wrong answer stops the call, and the error names every wrong relay" {
   Device.closed = Set.of([at(1, 1), at(2, 2)])
-  var switcher = start()
+  var switcher = start_readback()
   Readback.ask.answer_next(:closed([at(1, 1), at(2, 2)]))
   Readback.ask.answer_next(:closed([at(9, 9), at(4, 3)]))
   switcher.switch_to([path(1, 1), path(3, 2)]) catch error {
@@ -89,7 +89,7 @@ test "a wrong answer stops the call, and the error names every wrong relay" {
 }
 
 test "a call goes on as soon as an answer is in" {
-  var switcher = start()
+  var switcher = start_readback()
   switcher.switch_to([path(1, 1)])
   if each(false, true) { Device.closed.add(at(3, 1)) }
 
@@ -103,7 +103,7 @@ test "a call goes on as soon as an answer is in" {
 }
 
 test "a relay that's unexpectedly found open settles before a close, whichever call found it" {
-  var switcher = start(command_time: 0s)
+  var switcher = start_readback(command_time: 0s)
   Device.link_time = 0s
   switcher.switch_to([path(1, 1)])
   Device.reset()
@@ -123,7 +123,7 @@ test "a relay that's unexpectedly found open settles before a close, whichever c
 }
 
 test "so does one that lets go just as the call after a failure asks" {
-  var switcher = start(command_time: 0s)
+  var switcher = start_readback(command_time: 0s)
   Device.link_time = 0s
   if each(false, true) {
     (Device.closed, Device.welded) = (Set.of([at(1, 1)]), Set.of([at(1, 1)]))
@@ -147,7 +147,7 @@ test "so does one that lets go just as the call after a failure asks" {
 }
 
 test "wanted relays stay closed after a failed write" {
-  var switcher = start()
+  var switcher = start_readback()
   switcher.switch_to([path(1, 1), path(2, 2)])
   Device.writes_before_failure = 1
   expect switcher.switch_to([path(1, 1), path(3, 2)]) fails DeviceError { .. }
@@ -159,7 +159,7 @@ test "wanted relays stay closed after a failed write" {
 }
 
 test "a refused request asks nothing" {
-  var switcher = start()
+  var switcher = start_readback()
   switcher.switch_to([path(1, 1)])
   Device.lines = []
   expect switcher.switch_to([path(1, 2), path(2, 2)]) fails :two_sources(_, _)
@@ -168,7 +168,7 @@ test "a refused request asks nothing" {
 }
 
 test "a script whose lock was removed still opens its relays, but no switch succeeds" {
-  var switcher = start()
+  var switcher = start_readback()
   switcher.switch_to([path(1, 1)])
   io.remove("wear/wear.lock")
   expect switcher.switch_to([path(1, 1)]) fails io.Error { reason: :missing, .. }

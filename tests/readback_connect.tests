@@ -3,15 +3,14 @@
 import relays { Device, DeviceError, Interrupted, Readback, WrongRelays }
 import system { FakeDisk }
 import tasks
-import ./bench { at }
-import ./readback_bench { close, counts, matrix, open, path, question, settle_time, start }
+import ./bench { at, close, counts, matrix, open, path, question, settle_time, start_readback }
 
 with Device, Readback = matrix()
 with Fs, Disk, FileInfo, FileControl = FakeDisk.new()
 
 test "the others are those in the answer, even in a new script" {
   Device.closed = Set.of([at(1, 1)])
-  var switcher = start()
+  var switcher = start_readback()
   switcher.connect([path(2, 2)])
   expect Device.lines == [question, close(2, 2), question]
 
@@ -21,13 +20,13 @@ test "the others are those in the answer, even in a new script" {
   expect switcher.connections() == [path(1, 1), path(3, 3)]
 
   switcher.connect([path(3, 3)])
-  expect Device.lines[6..] == [question] and counts(switcher) == [(path(2, 2), 1, 0)]
+  expect Device.lines[6..] == [question] and counts(switcher.wear()) == [(path(2, 2), 1, 0)]
 }
 
 test "disconnect reports a weld, and connect a dead relay" {
   (Device.closed, Device.welded) = (Set.of([at(1, 1)]), Set.of([at(1, 1)]))
   Device.dead = Set.of([at(2, 2)])
-  var switcher = start()
+  var switcher = start_readback()
   expect switcher.disconnect([path(1, 1)]) fails WrongRelays {
     wrongly_closed: [at(1, 1)],
     wrongly_open: [],
@@ -40,12 +39,13 @@ test "disconnect reports a weld, and connect a dead relay" {
     wrongly_open: [at(2, 2)],
   }
 
-  expect Device.lines[3..] == [question, close(2, 2), question] and counts(switcher).is_empty()
+  expect Device.lines[3..] == [question, close(2, 2), question]
+    and counts(switcher.wear()).is_empty()
 }
 
 test "with no answer neither call sends anything more, even for an empty list" {
   (Device.closed, Device.is_silent) = (Set.of([at(1, 1)]), true)
-  var switcher = start()
+  var switcher = start_readback()
   expect switcher.disconnect([path(1, 1)]) fails DeviceError { .. }
   expect switcher.disconnect([]) fails DeviceError { .. }
   expect switcher.connect([]) fails DeviceError { .. }
@@ -54,14 +54,14 @@ test "with no answer neither call sends anything more, even for an empty list" {
 
 test "nor does a disconnect of the last relay, if its second answer doesn't come" {
   Device.is_silent = true
-  var switcher = start()
+  var switcher = start_readback()
   Readback.ask.answer_next(:closed([at(1, 1)]))
   expect switcher.disconnect([path(1, 1)]) fails DeviceError { .. }
   expect Device.lines == [open(1, 1), question] and switcher.connections() is none
 }
 
 test "a list that's refused by itself asks nothing" {
-  var switcher = start()
+  var switcher = start_readback()
   expect switcher.connect([path(1, 1), path(2, 1)]) fails :two_sources(_, _)
   expect switcher.connect([path(9, 1)]) fails :unknown_row("r9")
   expect switcher.disconnect([path(1, 1), path(1, 9)]) fails :unknown_column("c9")
@@ -70,7 +70,7 @@ test "a list that's refused by itself asks nothing" {
 
 test "disconnect can take rows off a column one at a time, without opening everything" {
   Device.closed = Set.of([at(1, 1), at(2, 1), at(3, 1), at(4, 4)])
-  var switcher = start()
+  var switcher = start_readback()
   switcher.disconnect([path(1, 1), path(4, 1)])
   expect Device.lines == [question, open(1, 1), question] and switcher.connections() is none
 
@@ -80,7 +80,7 @@ test "disconnect can take rows off a column one at a time, without opening every
 
 test "connect is refused if the answer has another row on one of its columns" {
   Device.closed = Set.of([at(1, 1)])
-  var switcher = start()
+  var switcher = start_readback()
   expect switcher.connect([path(3, 3), path(2, 1)]) fails :two_sources(path(1, 1), path(2, 1))
   expect Device.lines == [question] and switcher.connections() == [path(1, 1)]
 
@@ -91,7 +91,7 @@ test "connect is refused if the answer has another row on one of its columns" {
 
 test "connect closes nothing while two rows are on any column" {
   Device.closed = Set.of([at(1, 1), at(2, 1)])
-  var switcher = start()
+  var switcher = start_readback()
   wanted = each(path(1, 1), path(1, 2), path(3, 3))
   expect switcher.connect([wanted]) fails :two_sources(path(1, 1), path(2, 1))
   switcher.connect([])
@@ -100,7 +100,7 @@ test "connect closes nothing while two rows are on any column" {
 
 test "a relay outside the layout is left alone, and still takes up its column" {
   Device.closed = Set.of([at(5, 1), at(1, 5)])
-  var switcher = start()
+  var switcher = start_readback()
   switcher.connect([path(2, 1)]) catch error {
     expect "{error}" == "unnamed row 5 and r2 can't both be connected to c1"
   }
@@ -111,7 +111,7 @@ test "a relay outside the layout is left alone, and still takes up its column" {
 }
 
 test "connect reports any other relay that has moved, and takes back a dead one's count" {
-  var switcher = start()
+  var switcher = start_readback()
   Readback.ask.answer_next(:closed([at(1, 1)]))
   Readback.ask.answer_next(:closed([at(2, 2), at(4, 4)]))
   expect switcher.connect([path(2, 2), path(3, 3)]) fails WrongRelays {
@@ -119,11 +119,11 @@ test "connect reports any other relay that has moved, and takes back a dead one'
     wrongly_open: [at(1, 1), at(3, 3)],
   }
 
-  expect counts(switcher) == [(path(2, 2), 1, 0)] and switcher.connections() is none
+  expect counts(switcher.wear()) == [(path(2, 2), 1, 0)] and switcher.connections() is none
 }
 
 test "a relay that's unexpectedly found open settles before connect closes another" {
-  var switcher = start(command_time: 0s)
+  var switcher = start_readback(command_time: 0s)
   Device.link_time = 0s
   switcher.connect([path(1, 1)])
   Device.reset()
@@ -133,7 +133,7 @@ test "a relay that's unexpectedly found open settles before connect closes anoth
 }
 
 test "it also settles before a disconnect of it returns, and holds up no other" {
-  var switcher = start(command_time: 0s)
+  var switcher = start_readback(command_time: 0s)
   Device.link_time = 0s
   switcher.connect([path(1, 1)])
   Device.reset()
@@ -149,7 +149,7 @@ test "it also settles before a disconnect of it returns, and holds up no other" 
 }
 
 test "a disconnect that runs out of time in that wait leaves the connections unknown" {
-  var switcher = start(command_time: 0s)
+  var switcher = start_readback(command_time: 0s)
   Device.link_time = 0s
   switcher.connect([path(1, 1)])
   Device.reset()

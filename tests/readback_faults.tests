@@ -7,9 +7,9 @@ import relays {
 import sim
 import system { FakeDisk }
 import tasks
-import ./bench { at }
-import ./readback_bench {
-  answer_time, close, layout, link_time, matrix, path, question, settle_time, start,
+import ./bench {
+  answer_time, at, close, expect_opens_to_settle, layout, link_time, matrix, path, question,
+  start_readback,
 }
 
 with Device, Readback = matrix(), Unread = Answers {}
@@ -66,20 +66,10 @@ Killed is Device {
   }
 }
 
-fn expect_opens_to_settle() {
-  for index, earlier in Device.arrivals {
-    for later in Device.arrivals[index..] {
-      if earlier.command is not :close(_) and later.command is :close(_) {
-        expect later.time - earlier.time >= settle_time
-      }
-    }
-  }
-}
-
 test "a new script lets a killed one's open settle, however short the answer time is" {
   time = each(answer_time, 2 * link_time)
   Device.close_link_time = 0s
-  var first = start(time)
+  var first = start_readback(time)
   first.switch_to([path(1, 1)])
   with Device = Killed { writes: 1 } {
     expect first.switch_to([path(2, 1)]) fails DeviceError { .. }
@@ -88,20 +78,20 @@ test "a new script lets a killed one's open settle, however short the answer tim
   _ = take first
 
   Device.lines = []
-  var second = start(time)
+  var second = start_readback(time)
   second.switch_to([path(2, 1)])
   expect Device.lines == [question, close(2, 1), question] and not Device.has_joined_sources
-  expect_opens_to_settle()
+  expect_opens_to_settle(Device.arrivals)
 }
 
 test "an answer that's still on its way when a call stops isn't taken by the next" {
-  var switcher = start()
+  var switcher = start_readback()
   _ = switcher.take_reading()
   with Readback = QueuedAnswers { delay: answer_time } {
     expect tasks.limit_waits(1ms, () => switcher.take_reading()) fails relays.Interrupted {}
     if each(false, true) {
       _ = take switcher
-      switcher = start()
+      switcher = start_readback()
     }
 
     Device.closed = Set.of([at(1, 1)])
@@ -110,7 +100,7 @@ test "an answer that's still on its way when a call stops isn't taken by the nex
 }
 
 test "nor is one that comes long after its time, but before the next call" {
-  var switcher = start()
+  var switcher = start_readback()
   with Readback = QueuedAnswers { delay: 1s } {
     expect switcher.take_reading() fails DeviceError { .. }
   }
@@ -162,7 +152,7 @@ test "whatever stopped the last call, opens settle and no old answer is taken" (
   command_time = 1ms * link_ms
   time = command_time + 1ms * (answer_ms + 1)
   (Device.link_time, Device.close_link_time) = (command_time, 0s)
-  var switcher = start(time, command_time)
+  var switcher = start_readback(time, command_time)
   for action in script {
     match action {
       :ask(call, paths, trouble) => {
@@ -183,7 +173,7 @@ test "whatever stopped the last call, opens settle and no old answer is taken" (
       }
       :restart => {
         _ = take switcher
-        switcher = start(time, command_time)
+        switcher = start_readback(time, command_time)
       }
       :reset => {
         // A reset can't overtake a command that's on the link.
@@ -193,7 +183,7 @@ test "whatever stopped the last call, opens settle and no old answer is taken" (
   }
 
   expect not Device.has_joined_sources
-  expect_opens_to_settle()
+  expect_opens_to_settle(Device.arrivals)
 }
 
 fn sets() -> List<List<Connection>> { [[path(1, 1), path(2, 2)], [path(2, 1), path(2, 2)], []] }
@@ -201,8 +191,8 @@ fn sets() -> List<List<Connection>> { [[path(1, 1), path(2, 2)], [path(2, 1), pa
 // The count is never above the truth, and each closure that it lacks is there as unconfirmed.
 fn expect_no_harm() {
   expect not Device.has_joined_sources
-  expect_opens_to_settle()
-  for wear in start().wear() {
+  expect_opens_to_settle(Device.arrivals)
+  for wear in start_readback().wear() {
     expect wear.closures <= Device.closures(wear.relay) <= wear.closures + wear.unconfirmed
   }
 }
@@ -211,7 +201,7 @@ test "faults and crashes join no sources, and neither add nor hide a closure" {
   (Device.closed, Device.close_link_time) = (Set.of([at(3, 1)]), 0s)
   if each(false, true) { Device.welded.add(at(1, 1)) }
   simulate(() => sim.with_crashes(() => {
-    var switcher = start() catch _ { return }
+    var switcher = start_readback() catch _ { return }
     for wanted in sets() {
       switcher.switch_to(wanted) catch _ { continue }
       expect_to_be_closed(wanted)
@@ -224,7 +214,7 @@ test "faults and crashes join no sources, and neither add nor hide a closure" {
 test "faults and crashes in connect and disconnect never move another relay" {
   (Device.closed, Device.close_link_time) = (Set.of([at(4, 4), at(1, 1)]), 0s)
   simulate(() => sim.with_crashes(() => {
-    var switcher = start() catch _ { return }
+    var switcher = start_readback() catch _ { return }
     {
       switcher.disconnect([path(1, 1)])
       expect not Device.closed.has(at(1, 1))
@@ -241,7 +231,7 @@ test "faults and crashes in connect and disconnect never move another relay" {
 test "scripts that connect at the same time keep each other's paths, and only one gets a column" {
   simulate(only: [], () => tasks.each_index(3, index => {
     loop {
-      var switcher = start() catch InUse {} {
+      var switcher = start_readback() catch InUse {} {
         _ = tasks.sleep(30ms)
         continue
       }
@@ -259,7 +249,7 @@ test "scripts that connect at the same time keep each other's paths, and only on
 test "scripts that run at the same time take turns, and keep the paths that they share" {
   simulate(only: [], () => tasks.each_index(3, index => {
     loop {
-      var switcher = start() catch InUse {} {
+      var switcher = start_readback() catch InUse {} {
         _ = tasks.sleep(30ms)
         continue
       }
@@ -278,13 +268,13 @@ test "scripts that run at the same time take turns, and keep the paths that they
 test "a script that loses its lock during any wait leaves the next one's paths alone" {
   delay = 15ms * each(0..18)
   Device.closed = Set.of([at(3, 1)])
-  var first = start()
+  var first = start_readback()
   _ = tasks.all(
     () => first.switch_to([path(1, 1)]) catch io.Error(_) {},
     () => {
       _ = tasks.sleep(delay)
       io.remove("wear/wear.lock")
-      var second = start()
+      var second = start_readback()
       second.switch_to([path(2, 1)])
     },
   )

@@ -5,8 +5,7 @@ import relays {
   Connection, Device, DeviceError, Line, Readback, ReadbackSwitcher, Refusal, Relay, WrongRelays,
 }
 import system { FakeDisk }
-import ./bench { at }
-import ./readback_bench { matrix, open_all, path, question, start }
+import ./bench { at, matrix, open_all, path, question, start_readback }
 
 with Device, Readback = matrix()
 with Fs, Disk, FileInfo, FileControl = FakeDisk.new()
@@ -180,7 +179,7 @@ fn expect_to_agree(edit switcher: ReadbackSwitcher, edit model: Model, wanted: [
 }
 
 test "what's sent, what's reported and the counts agree with a model" (script: Script) {
-  var switcher = start(), model = Model {}
+  var switcher = start_readback(), model = Model {}
   for action in script {
     match action {
       :ask(paths, way) => {
@@ -196,7 +195,7 @@ test "what's sent, what's reported and the counts agree with a model" (script: S
       }
       :restart => {
         _ = take switcher
-        switcher = start()
+        switcher = start_readback()
       }
       :suffer(mishap) => suffer(mishap)
       :stray_relay => Device.closed.add(at(5, 3))

@@ -1,10 +1,10 @@
 // Transactions with an answer time.
 
-import grants
-import relays { Connection, Device, DeviceError, Readback, ReadbackSwitcher, Switcher, WrongRelays }
+import relays { Connection, Device, DeviceError, Readback, ReadbackSwitcher, WrongRelays }
 import system { FakeDisk }
-import ./bench { at }
-import ./readback_bench { close, counts, layout, matrix, open, open_all, path, question, start }
+import ./bench {
+  at, close, counts, layout, matrix, open, open_all, path, question, start, start_readback,
+}
 
 with Device, Readback = matrix()
 with Fs, Disk, FileInfo, FileControl = FakeDisk.new()
@@ -15,33 +15,33 @@ fn begin_and_commit(edit switcher: ReadbackSwitcher, wanted: [Connection]) {
 
 test "a rollback returns to what an earlier script left" {
   Device.closed = Set.of([at(1, 1)])
-  var switcher = start()
+  var switcher = start_readback()
   transaction = switcher.begin([path(2, 1)])
   after_begin = Device.lines
   switcher.roll_back(take transaction)
 
   expect after_begin == [question, open(1, 1), question]
   expect Device.lines[3..] == [question, close(1, 1), question]
-  expect counts(switcher) == [(path(1, 1), 1, 0)]
+  expect counts(switcher.wear()) == [(path(1, 1), 1, 0)]
 }
 
 test "with no answer time, it opens everything and asks nothing" {
   Device.closed = Set.of([at(1, 1)])
-  var switcher = Switcher.open(layout(), grants.writable("wear"))
+  var switcher = start(layout())
   switcher.roll_back(switcher.begin([path(2, 1)]))
   expect Device.lines == [open_all]
 }
 
 test "a rollback leaves everything open if the first answer called for that" {
   Device.closed = Set.of([at(1, 1), at(2, 1), at(3, 3)])
-  var switcher = start()
+  var switcher = start_readback()
   switcher.roll_back(switcher.begin([path(3, 3)]))
   expect Device.lines == [question, open_all, question, question] and switcher.connections() == []
 }
 
 test "a commit opens what was closed by hand after begin" {
   Device.closed = Set.of([at(1, 1), at(4, 4)])
-  var switcher = start()
+  var switcher = start_readback()
   transaction = switcher.begin([path(2, 1), path(4, 4)])
   Device.closed.add(at(3, 1))
   switcher.commit(take transaction)
@@ -52,7 +52,7 @@ test "a commit opens what was closed by hand after begin" {
 
 test "a commit waits for a relay that begin found open" {
   Device.link_time = 0s
-  var switcher = start(command_time: 0s)
+  var switcher = start_readback(command_time: 0s)
   switcher.switch_to([path(1, 1)])
   Device.reset()
   begin_and_commit(edit switcher, [path(2, 1)])
@@ -61,7 +61,7 @@ test "a commit waits for a relay that begin found open" {
 
 test "begin fails on a weld, and asks nothing for a request that's refused" {
   (Device.closed, Device.welded) = (Set.of([at(1, 1)]), Set.of([at(1, 1)]))
-  var switcher = start()
+  var switcher = start_readback()
   expect begin_and_commit(edit switcher, [path(1, 5)]) fails :unknown_column("c5")
   expect begin_and_commit(edit switcher, [path(2, 1)]) fails WrongRelays { .. }
   expect Device.lines == [question, open(1, 1), question]
@@ -69,7 +69,7 @@ test "begin fails on a weld, and asks nothing for a request that's refused" {
 
 test "with no answer, begin only opens everything if it's for no connections" {
   Device.is_silent = true
-  var switcher = start()
+  var switcher = start_readback()
   expect begin_and_commit(edit switcher, [path(2, 1)]) fails DeviceError { .. }
   expect Device.lines == [question]
 
@@ -79,7 +79,7 @@ test "with no answer, begin only opens everything if it's for no connections" {
 
 test "nor does it when it has kept no relay, and its second answer doesn't come" {
   Device.is_silent = true
-  var switcher = start()
+  var switcher = start_readback()
   Readback.ask.answer_next(:closed([at(1, 1)]))
   expect begin_and_commit(edit switcher, [path(2, 1)]) fails DeviceError { .. }
   expect Device.lines == [open(1, 1), question]

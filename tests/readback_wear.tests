@@ -5,23 +5,22 @@ import relays {
 }
 import system { FakeDisk }
 import tasks
-import ./bench { at }
-import ./readback_bench { close, counts, matrix, path, question, start }
+import ./bench { at, close, counts, matrix, path, question, start_readback }
 
 with Device, Readback = matrix()
 with Fs, Disk, FileInfo, FileControl = FakeDisk.new()
 
 // The counts have to be the same after a power cut and a restart.
 fn expect_counts(take switcher: ReadbackSwitcher, expected: [(Connection, Int, Int)]) {
-  expect counts(switcher) == expected
+  expect counts(switcher.wear()) == expected
   _ = take switcher
   Disk.restart(0)
-  expect counts(start()) == expected
+  expect counts(start_readback().wear()) == expected
 }
 
 test "a dead relay is reported, and its close isn't counted" {
   Device.dead = Set.of([at(2, 2)])
-  var switcher = start()
+  var switcher = start_readback()
   expect switcher.switch_to([path(1, 1), path(2, 2)]) fails WrongRelays {
     wrongly_closed: [],
     wrongly_open: [at(2, 2)],
@@ -33,7 +32,7 @@ test "a dead relay is reported, and its close isn't counted" {
 }
 
 test "a relay that dies keeps its earlier counts" {
-  var switcher = start()
+  var switcher = start_readback()
   switcher.switch_to([path(1, 1)])
   switcher.switch_to([])
   Device.writes_before_failure = 1
@@ -45,7 +44,7 @@ test "a relay that dies keeps its earlier counts" {
 }
 
 test "a relay that wasn't closed by this call keeps its count when it's found open" {
-  var switcher = start()
+  var switcher = start_readback()
   switcher.switch_to([path(1, 1)])
   Readback.ask.answer_next(:closed([at(1, 1)]))
   Readback.ask.answer_next(:closed([at(2, 2)]))
@@ -59,7 +58,7 @@ test "a relay that wasn't closed by this call keeps its count when it's found op
 
 test "if the answer after a close never comes, the close is counted" {
   Device.dead = Set.of([at(1, 1)])
-  var switcher = start()
+  var switcher = start_readback()
   if each(false, true) {
     Readback.ask.answer_next(:closed([]))
     Device.is_silent = true
@@ -73,7 +72,7 @@ test "if the answer after a close never comes, the close is counted" {
 }
 
 test "finding a relay closed counts nothing, and leaves its unconfirmed closure" {
-  var switcher = start()
+  var switcher = start_readback()
   Device.writes_before_failure = 1
   expect switcher.switch_to([path(1, 1)]) fails DeviceError { .. }
 
@@ -96,7 +95,7 @@ FillsTheDisk is Readback {
 
 test "dead relays are reported on a full disk, and the next write saves their counts" {
   Device.dead = Set.of([at(1, 1), at(2, 2)])
-  var switcher = start()
+  var switcher = start_readback()
   with Readback = FillsTheDisk {} {
     expect switcher.switch_to([path(1, 1), path(2, 2)]) fails WrongRelays {
       wrongly_closed: [],
@@ -110,7 +109,7 @@ test "dead relays are reported on a full disk, and the next write saves their co
 }
 
 test "the counts of a relay can be read, ranked and started again" {
-  var switcher = start()
+  var switcher = start_readback()
   switcher.switch_to([path(1, 1), path(2, 2)])
   switcher.record_replacement(path(1, 1))
   expect switcher.near_rated_life(0)[0] == switcher.wear_of(path(2, 2))

@@ -4,8 +4,7 @@ import io
 import relays { Device, DeviceError, Interrupted, Readback, ReadbackSwitcher }
 import system { FakeDisk }
 import tasks
-import ./bench { at }
-import ./readback_bench { answer_time, link_time, matrix, path, question, start }
+import ./bench { answer_time, at, link_time, matrix, path, question, start_readback }
 
 with Device, Readback = matrix()
 with Fs, Disk, FileInfo, FileControl = FakeDisk.new()
@@ -18,7 +17,7 @@ fn time_to_read(edit switcher: ReadbackSwitcher) -> Duration {
 
 test "a reading moves and counts nothing, and the connections and the plan go by it" {
   Device.closed = Set.of([at(1, 3), at(3, 2)])
-  var switcher = start()
+  var switcher = start_readback()
   expect switcher.connections() is none and Device.lines.is_empty()
 
   expect switcher.take_reading() == [at(3, 2), at(1, 3)]
@@ -30,7 +29,7 @@ test "a reading moves and counts nothing, and the connections and the plan go by
 
 test "two rows on a column, or a relay outside the layout, leave the connections unknown" {
   other = each(at(2, 1), at(5, 2), at(2, 5), at(0, 2))
-  var switcher = start()
+  var switcher = start_readback()
   _ = switcher.take_reading()
   Device.closed = Set.of([other, at(1, 1)])
   expect switcher.take_reading() == [at(1, 1), other]
@@ -38,14 +37,14 @@ test "two rows on a column, or a relay outside the layout, leave the connections
 }
 
 test "a relay that's listed twice counts once" {
-  var switcher = start()
+  var switcher = start_readback()
   Readback.ask.answer_next(:closed([at(1, 1), at(1, 1)]))
   expect switcher.take_reading() == [at(1, 1)] and switcher.connections() == [path(1, 1)]
 }
 
 test "only the first question after a restart or a failure waits for the matrix to be at rest" {
   (time, rest) = each((100ms, 100ms), (25ms, 50ms))
-  var switcher = start(time)
+  var switcher = start_readback(time)
   expect time_to_read(edit switcher) == rest + link_time
   expect time_to_read(edit switcher) == link_time
 
@@ -57,7 +56,7 @@ test "only the first question after a restart or a failure waits for the matrix 
 }
 
 test "an answer may take the whole answer time, and no longer" {
-  var switcher = start()
+  var switcher = start_readback()
   Device.answer_delay = answer_time - link_time
   expect switcher.take_reading() == []
 
@@ -83,19 +82,19 @@ Blocking is Readback {
 }
 
 test "an answer is late even if its provider couldn't be stopped" {
-  var switcher = start()
+  var switcher = start_readback()
   with Readback = Blocking {} { expect switcher.take_reading() fails DeviceError { .. } }
 }
 
 test "a matrix that never stops talking isn't asked" {
-  var switcher = start()
+  var switcher = start_readback()
   Readback.discard_input.answer_next(:timed_out)
   expect switcher.take_reading() fails DeviceError { .. }
   expect Device.lines.is_empty()
 }
 
 test "a script's own deadline isn't blamed on the matrix" {
-  var switcher = start()
+  var switcher = start_readback()
   expect tasks.limit_waits(
     each(0s, 50ms, 110ms),
     () => switcher.take_reading(),
@@ -103,10 +102,10 @@ test "a script's own deadline isn't blamed on the matrix" {
 }
 
 test "a script that has lost its lock to another asks nothing" {
-  var first = start()
+  var first = start_readback()
   if each(false, true) { _ = first.take_reading() }
   io.remove("wear/wear.lock")
-  _ = start()
+  _ = start_readback()
   Device.lines = []
   expect first.take_reading() fails io.Error { reason: :changed, .. }
   expect Device.lines.is_empty()

@@ -1,30 +1,16 @@
 // A matrix behind a link that queues commands, as a serial line does.
 
-import grants
 import io
-import relays {
-  Command, Connection, Device, DeviceError, FakeMatrix, Interrupted, Layout, Switcher,
-}
-import sim
+import relays { Command, Connection, Device, DeviceError, Interrupted, Switcher }
 import system { FakeDisk }
 import tasks
-import ./bench { at, link }
+import ./bench { at, layout, link_time, matrix, path, start_timed }
 
-const settle_time = 30ms
-const link_time = 20ms
-
-with Device = FakeMatrix(release_time: settle_time, link_time: link_time)
+with Device = matrix()
 with Fs, Disk, FileInfo, FileControl = FakeDisk.new()
 
-fn start(column_count: Size = 4, command_time: Duration = link_time) -> Switcher {
-  sim.set_max_delay(0ms)  // The disk takes no time, so these tests only measure the waits.
-  rows = List.filled_by(4, index => "r{index + 1}")
-  columns = List.filled_by(column_count, index => "c{index + 1}")
-  Switcher.open(Layout(rows, columns, settle_time, 1000, command_time), grants.writable("wear"))
-}
-
 fn r1_on_first(count: Size) -> List<Connection> {
-  List.filled_by(count, index => link("r1", "c{index + 1}"))
+  List.filled_by(count, index => path(1, index + 1))
 }
 
 fn time_to_switch(edit switcher: Switcher, wanted: [Connection]) -> Duration {
@@ -39,9 +25,9 @@ fn last_arrival_of(command: Command) -> MonotonicTime {
 }
 
 test "a close arrives a settle time after the opens that were queued before it" {
-  var switcher = start()
+  var switcher = start_timed()
   switcher.switch_to(r1_on_first(4))
-  time = time_to_switch(edit switcher, [link("r2", "c4")])
+  time = time_to_switch(edit switcher, [path(2, 4)])
 
   expect not Device.has_joined_sources
   expect Device.commands == [
@@ -64,16 +50,16 @@ test "a close arrives a settle time after the opens that were queued before it" 
 }
 
 test "with no command time, a switch only waits to settle, and the fake shows the harm" {
-  var switcher = start(command_time: 0s)
+  var switcher = start_timed(layout(command_time: 0s))
   switcher.switch_to(r1_on_first(4))
-  expect time_to_switch(edit switcher, [link("r2", "c4")]) == 60ms
+  expect time_to_switch(edit switcher, [path(2, 4)]) == 60ms
   expect Device.has_joined_sources
 }
 
 test "moving one relay of a wide matrix only waits for its own commands" {
-  var switcher = start(256), wanted = r1_on_first(256)
+  var switcher = start_timed(layout(columns: 256)), wanted = r1_on_first(256)
   switcher.switch_to(wanted)
-  wanted[199] = link("r2", "c200")
+  wanted[199] = path(2, 200)
   expect 100ms <= time_to_switch(edit switcher, wanted) <= 120ms
 
   commands = Device.commands
@@ -82,9 +68,9 @@ test "moving one relay of a wide matrix only waits for its own commands" {
 }
 
 test "each half of a transaction returns once its last command has settled" {
-  var switcher = start()
+  var switcher = start_timed()
   switcher.switch_to(r1_on_first(4))
-  transaction = switcher.begin([link("r2", "c1")])
+  transaction = switcher.begin([path(2, 1)])
   begun_at = Clock.monotonic()
   switcher.roll_back(take transaction)
 
@@ -104,7 +90,7 @@ KilledAfter is Device {
 }
 
 fn run_until_killed(last: Command) {
-  var switcher = start(16)
+  var switcher = start_timed(layout(columns: 16))
   with Device = KilledAfter { command: last } {
     expect switcher.switch_to(r1_on_first(16)) fails DeviceError { .. }
   }
@@ -115,26 +101,26 @@ test "a script allows for what killed ones left on the link" {
   for _ in 0..each(0, 5) { run_until_killed(:open_all) }
 
   Device.close_link_time = 1ms
-  var switcher = start(16)
-  switcher.switch_to([link("r2", "c1")])
+  var switcher = start_timed(layout(columns: 16))
+  switcher.switch_to([path(2, 1)])
   expect last_arrival_of(:close(at(2, 1))) - last_arrival_of(:open_all) >= 30ms
   expect not Device.has_joined_sources
 }
 
 test "a deadline during a wait for the link leaves no closure unconfirmed" {
   // The third close is written after a settle time and four command times.
-  var switcher = start(16)
+  var switcher = start_timed(layout(columns: 16))
   expect tasks.limit_waits(115ms, () => switcher.switch_to(r1_on_first(16))) fails Interrupted {}
   expect Clock.monotonic() - (last_arrival_of(:close(at(1, 3))) - link_time) == 5ms
 
   _ = take switcher
-  wear = start(16).wear()
+  wear = start_timed(layout(columns: 16)).wear()
   expect wear.all(one => one.unconfirmed == 0)
   expect wear.map(one => one.closures) == [1, 1, 1] + List.filled(61, 0)
 }
 
 test "a script that loses its lock while it waits for the link leaves the next one's paths alone" {
-  var first = start(16)
+  var first = start_timed(layout(columns: 16))
   if each(false, true) { first.switch_to(r1_on_first(16)) }
 
   _ = tasks.all(
@@ -145,8 +131,8 @@ test "a script that loses its lock while it waits for the link leaves the next o
       _ = tasks.sleep(10ms)
       io.remove("wear/wear.lock")
       sent = Device.commands.size
-      var second = start(16)
-      second.switch_to([link("r1", "c16")])
+      var second = start_timed(layout(columns: 16))
+      second.switch_to([path(1, 16)])
       expect Device.commands[sent..] == [:open_all, :close(at(1, 16))]
     },
   )
@@ -156,7 +142,7 @@ test "a script that loses its lock while it waits for the link leaves the next o
 
 test "a script that's out of time opens every path with no command time, or in a cleanup" {
   command_time = each(0s, link_time)
-  var switcher = start(command_time: command_time)
+  var switcher = start_timed(layout(command_time))
   switcher.switch_to(r1_on_first(4))
   tasks.limit_waits(0s, () => {
     expect switcher.switch_to([]) fails Interrupted {}

@@ -1,13 +1,13 @@
-import relays { Connection, Device, DeviceError, FakeMatrix, Switcher }
+import relays { Connection, Device, DeviceError, Switcher }
 import system { FakeDisk }
-import ./bench { at, link, settle_time, start }
+import ./bench { at, counts, matrix, path, start }
 
-with Device = FakeMatrix(release_time: settle_time)
+with Device = matrix(link: 0s)
 with Fs, Disk, FileInfo, FileControl = FakeDisk.new()
 
-fn old_paths() -> List<Connection> { [link("psu", "dut"), link("psu", "meter")] }
+fn old_paths() -> List<Connection> { [path(1, 1), path(1, 3)] }
 
-fn new_paths() -> List<Connection> { [link("siggen", "dut"), link("psu", "meter")] }
+fn new_paths() -> List<Connection> { [path(2, 1), path(1, 3)] }
 
 fn start_on_old_paths() -> Switcher {
   var switcher = start()
@@ -37,7 +37,7 @@ test "a rollback restores the old paths, and counts the closure" {
 
   expect Device.commands == [:open(at(1, 1)), :close(at(1, 1))]
   expect switcher.connections() == old_paths()
-  expect switcher.wear()[..4].map(wear => wear.closures) == [2, 0, 1, 0]
+  expect counts(switcher.wear()) == [(path(1, 1), 2, 0), (path(1, 3), 1, 0)]
 }
 
 test "a transaction to the current set writes nothing" {
@@ -57,7 +57,7 @@ test "a rollback from an unknown state leaves everything open" {
 test "a switch in the middle of a transaction doesn't make its commit unsafe" {
   var switcher = start_on_old_paths()
   transaction = switcher.begin(new_paths())
-  switcher.switch_to([link("load", "dut")]) catch e {
+  switcher.switch_to([path(3, 1)]) catch e {
     switcher.roll_back(take transaction)
     fail e
   }
@@ -68,7 +68,7 @@ test "a switch in the middle of a transaction doesn't make its commit unsafe" {
 
 test "a refusal at begin breaks nothing" {
   var switcher = start_on_old_paths()
-  expect begin_and_commit(edit switcher, [link("psu", "oven")]) fails :unknown_column("oven")
+  expect begin_and_commit(edit switcher, [path(1, 9)]) fails :unknown_column("c9")
   expect Device.commands.is_empty()
 }
 

@@ -1,12 +1,11 @@
 import file_details
-import grants
 import io
-import relays { Connection, Device, DeviceError, FakeMatrix, Interrupted, Layout, Switcher, Wear }
+import relays { Connection, Device, DeviceError, Interrupted, Layout, Switcher, Wear }
 import system { FakeDisk }
 import tasks
-import ./bench { at, link, settle_time, start }
+import ./bench { at, counts, matrix, path, settle_time, start }
 
-with Device = FakeMatrix(release_time: settle_time)
+with Device = matrix(link: 0s)
 with Fs, Disk, FileInfo, FileControl = FakeDisk.new()
 
 fn cycle(edit switcher: Switcher, connection: Connection, times: Int) {
@@ -22,18 +21,18 @@ fn near(switcher: Switcher, percent: relays.Percent) -> List<Connection> {
 
 test "only a relay that closes is counted" {
   var switcher = start()
-  switcher.switch_to([link("psu", "scope")])
-  switcher.switch_to([link("psu", "scope"), link("siggen", "dut")])
-  switcher.switch_to([link("psu", "scope")])
-  switcher.switch_to([link("psu", "scope"), link("siggen", "dut")])
-  expect switcher.wear().map(wear => wear.closures) == [0, 1, 0, 2, 0, 0, 0, 0, 0]
-  expect switcher.wear_of(link("siggen", "dut"))
-    == Wear { connection: link("siggen", "dut"), relay: at(2, 1), closures: 2, unconfirmed: 0 }
-  expect switcher.wear_of(link("psu", "oven")) fails :unknown_column("oven")
+  switcher.switch_to([path(1, 2)])
+  switcher.switch_to([path(1, 2), path(2, 1)])
+  switcher.switch_to([path(1, 2)])
+  switcher.switch_to([path(1, 2), path(2, 1)])
+  expect counts(switcher.wear()) == [(path(1, 2), 1, 0), (path(2, 1), 2, 0)]
+  expect switcher.wear_of(path(2, 1))
+    == Wear { connection: path(2, 1), relay: at(2, 1), closures: 2, unconfirmed: 0 }
+  expect switcher.wear_of(path(1, 9)) fails :unknown_column("c9")
 }
 
 test "relays near their rated life are listed, most worn first" {
-  (nine, eight, twelve) = (link("psu", "dut"), link("psu", "scope"), link("load", "dut"))
+  (nine, eight, twelve) = (path(1, 1), path(1, 2), path(3, 1))
   var switcher = start()
   cycle(edit switcher, nine, 9)
   cycle(edit switcher, eight, 8)
@@ -41,17 +40,17 @@ test "relays near their rated life are listed, most worn first" {
   expect switcher.near_rated_life().map(wear => wear.connection) == [twelve, nine]
   expect near(switcher, 80) == [twelve, nine, eight] and near(switcher, 81) == [twelve, nine]
   expect near(switcher, 120) == [twelve] and near(switcher, Int.max_value()).is_empty()
-  expect near(switcher, 0)[3..5] == [link("psu", "meter"), link("siggen", "dut")]
+  expect near(switcher, 0)[3..6] == [path(1, 3), path(1, 4), path(2, 1)]
 }
 
 test "a close that fails is unconfirmed, and counts toward the rated life" {
   var switcher = start()
-  cycle(edit switcher, link("psu", "dut"), 8)
+  cycle(edit switcher, path(1, 1), 8)
   Device.writes_before_failure = 0
-  expect switcher.switch_to([link("psu", "dut"), link("psu", "scope")]) fails DeviceError { .. }
+  expect switcher.switch_to([path(1, 1), path(1, 2)]) fails DeviceError { .. }
   expect switcher.near_rated_life()
-    == [Wear { connection: link("psu", "dut"), relay: at(1, 1), closures: 8, unconfirmed: 1 }]
-  expect switcher.wear_of(link("psu", "scope")).unconfirmed == 0
+    == [Wear { connection: path(1, 1), relay: at(1, 1), closures: 8, unconfirmed: 1 }]
+  expect switcher.wear_of(path(1, 2)).unconfirmed == 0
 }
 
 test "relays rated for millions are ranked by the most that they may have closed" {
@@ -68,38 +67,38 @@ test "relays rated for millions are ranked by the most that they may have closed
       """,
   )
 
-  layout = Layout(["a"], ["x", "y", "z"], settle_time, rated_life: 10_000_000)
-  var switcher = Switcher.open(layout, grants.writable("wear"))
-  expect near(switcher, 90) == [link("a", "z"), link("a", "y")]
+  long_lived = Layout(["r1"], ["c1", "c2", "c3"], settle_time, rated_life: 10_000_000)
+  var switcher = start(long_lived)
+  expect near(switcher, 90) == [path(1, 3), path(1, 2)]
 
-  switcher.switch_to([link("a", "x")])
+  switcher.switch_to([path(1, 1)])
   _ = take switcher
-  worn = Switcher.open(layout, grants.writable("wear")).near_rated_life()
+  worn = start(long_lived).near_rated_life()
   expect worn.map(wear => wear.closures) == [8_999_998, 9_000_001, 9_000_000]
 }
 
 test "counts follow a relay's place, and survive a script that describes less of the matrix" {
   var first = start()
-  first.switch_to([link("psu", "dut"), link("load", "meter")])
+  first.switch_to([path(1, 1), path(3, 3)])
   _ = take first
 
-  var second = Switcher.open(Layout(["a"], ["x"], settle_time, 10), grants.writable("wear"))
-  second.switch_to([link("a", "x")])
+  var second = start(Layout(["a"], ["x"], settle_time, 10))
+  second.switch_to([Connection { row: "a", column: "x" }])
   _ = take second
 
-  expect start().wear().map(wear => wear.closures) == [2, 0, 0, 0, 0, 0, 0, 0, 1]
+  expect counts(start().wear()) == [(path(1, 1), 2, 0), (path(3, 3), 1, 0)]
 }
 
 test "a relay that's been replaced starts from zero, once that's saved" {
   var switcher = start()
-  cycle(edit switcher, link("psu", "dut"), 9)
-  cycle(edit switcher, link("psu", "scope"), 2)
+  cycle(edit switcher, path(1, 1), 9)
+  cycle(edit switcher, path(1, 2), 2)
 
   Fs.failing_syncs = 1
-  expect switcher.record_replacement(link("psu", "dut")) fails io.Error { .. }
-  expect switcher.wear_of(link("psu", "dut")).closures == 9
+  expect switcher.record_replacement(path(1, 1)) fails io.Error { .. }
+  expect switcher.wear_of(path(1, 1)).closures == 9
 
-  switcher.record_replacement(link("psu", "dut"))
+  switcher.record_replacement(path(1, 1))
   _ = take switcher
   Disk.restart(0)
   expect start().wear()[..2].map(wear => wear.closures) == [0, 2]
@@ -107,13 +106,13 @@ test "a relay that's been replaced starts from zero, once that's saved" {
 
 test "a call that ran out of time has changed no count after a restart" {
   var switcher = start()
-  switcher.switch_to([link("psu", "dut")])
+  switcher.switch_to([path(1, 1)])
   before = switcher.wear()
 
   tasks.limit_waits(0s, () => if each(false, true) {
-    expect switcher.record_replacement(link("psu", "dut")) fails io.Error { reason: :canceled, .. }
+    expect switcher.record_replacement(path(1, 1)) fails io.Error { reason: :canceled, .. }
   } else {
-    expect switcher.switch_to([link("psu", "dut"), link("psu", "scope")]) fails Interrupted {}
+    expect switcher.switch_to([path(1, 1), path(1, 2)]) fails Interrupted {}
   })
 
   _ = take switcher
@@ -122,7 +121,7 @@ test "a call that ran out of time has changed no count after a restart" {
 
 test "a wear file that's a symbolic link is refused, broken or not, and left as it is" {
   var switcher = start()
-  cycle(edit switcher, link("psu", "dut"), 10)
+  cycle(edit switcher, path(1, 1), 10)
   _ = take switcher
   io.rename("wear/wear.txt", "wear/real.txt")
   file_details.make_symlink("real.txt", "wear/wear.txt")
@@ -141,7 +140,7 @@ test "a link is refused wherever it leads" {
 
 test "the wear folder may be a symbolic link, but not a broken one" {
   var first = start()
-  cycle(edit first, link("psu", "dut"), 2)
+  cycle(edit first, path(1, 1), 2)
   _ = take first
   io.rename("wear", "moved")
   file_details.make_symlink("real", "wear")
@@ -149,10 +148,10 @@ test "the wear folder may be a symbolic link, but not a broken one" {
 
   io.rename("moved", "real")
   var second = start()
-  expect second.wear_of(link("psu", "dut")).closures == 2
-  second.switch_to([link("psu", "dut")])
+  expect second.wear_of(path(1, 1)).closures == 2
+  second.switch_to([path(1, 1)])
   _ = take second
-  expect start().wear_of(link("psu", "dut")).closures == 3
+  expect start().wear_of(path(1, 1)).closures == 3
 }
 
 test "a lock that's a symbolic link is refused, broken or not, and left as it is" {
