@@ -1,18 +1,22 @@
 // Runs generated scripts over links of any speed up to the command time, and checks what reaches
 // the matrix and when.
 
-import relays { Command, Connection, ConnectionsUnknown, Device, DeviceError, Refusal, Switcher }
+import relays {
+  Command, Connection, ConnectionsUnknown, Device, DeviceError, Layout, Readback, Refusal,
+}
 import sim
 import system { FakeDisk }
 import tasks
-import ./bench { expect_opens_to_settle, layout, matrix, path, settle_time, start_timed }
+import ./bench {
+  Call, Killed, expect_opens_to_settle, layout, matrix, path, settle_time, start_either,
+  start_timed,
+}
 
-with Device = matrix(link: 0s)
+with Device, Readback = matrix(link: 0s)
 with Fs, Disk, FileInfo, FileControl = FakeDisk.new()
 
 type Row = Int where 1 <= it <= 2
 type Paths = [Row?; 5]  // Each column's source.
-type Call = switch_to | begin_and_commit | begin_and_roll_back | connect | disconnect
 type Few = Int where 0 <= it <= 5
 type Trouble = deadline(u8) | write_is_lost(Few) | killed_after_write(Few)
 type Action = ask(Call, Paths, Trouble?) | restart
@@ -20,27 +24,15 @@ type Script = List<Action> where it.size <= 10
 type Requests = List<(Paths, u8?)> where it.size <= 6  // Each may have a deadline.
 type Milliseconds = Int where 0 <= it <= 40
 
-fn start_wide(command_time: Duration) -> Switcher { start_timed(layout(command_time, columns: 5)) }
+fn wide_layout(command_time: Duration) -> Layout { layout(command_time, columns: 5) }
 
 // Each command takes the whole command time, no time, or something between.
-shared type UnevenLink { command_time: Duration, writes_before_kill: Int? = none }
+shared type UnevenLink { command_time: Duration }
 
 UnevenLink is Device {
-  fn send(edit self, command: Command) fails DeviceError {
+  fn send(self, command: Command) fails DeviceError {
     Device.link_time = sim.one_of([@command_time, 0s, @command_time * Sim.below(100) / 100])
     Device.send(command)
-    if @writes_before_kill == 0 { fail DeviceError { reason: "the script was killed" } }
-    @writes_before_kill = @writes_before_kill.map(left => left - 1)
-  }
-}
-
-fn ask(edit switcher: Switcher, call: Call, wanted: [Connection]) {
-  match call {
-    :switch_to => switcher.switch_to(wanted)
-    :begin_and_commit => switcher.commit(switcher.begin(wanted))
-    :begin_and_roll_back => switcher.roll_back(switcher.begin(wanted))
-    :connect => switcher.connect(wanted)
-    :disconnect => switcher.disconnect(wanted)
   }
 }
 
@@ -57,22 +49,25 @@ test "whatever stopped the last switch, each open settles before a later close a
   script: Script,
   milliseconds: Milliseconds,
 ) {
+  sim.set_max_delay(0ms)
   command_time = 1ms * milliseconds
-  var switcher = start_wide(command_time)
+  var switcher = start_either(wide_layout(command_time))
   for action in script {
     :ask(call, paths, trouble) = action else {
       _ = take switcher
-      switcher = start_wide(command_time)
+      switcher = start_either(wide_layout(command_time))
       continue
     }
 
     Device.writes_before_failure = if trouble is some(:write_is_lost(n)) { n } else { none }
-    writes_before_kill: Int? = if trouble is some(:killed_after_write(n)) { n } else { none }
+    writes = if trouble is some(:killed_after_write(n)) { n + 1 } else { 0 }
     time_limit = if trouble is some(:deadline(ms)) { 1ms * ms } else { forever }
-    with Device = UnevenLink { command_time, writes_before_kill } {
-      tasks.limit_waits(time_limit, () => ask(edit switcher, call, connections_of(paths))) catch e {
-        expect trouble is not none or call is :connect and e is ConnectionsUnknown(_) | Refusal(_)
-        continue
+    with Device = UnevenLink { command_time } {
+      with Device = Killed { writes } {
+        tasks.limit_waits(time_limit, () => switcher.make(call, connections_of(paths))) catch e {
+          expect trouble is not none or call is :connect and e is ConnectionsUnknown(_) | Refusal(_)
+          continue
+        }
       }
     }
 
@@ -83,7 +78,7 @@ test "whatever stopped the last switch, each open settles before a later close a
   }
 
   expect not Device.has_joined_sources
-  expect_opens_to_settle(Device.arrivals)
+  expect_opens_to_settle()
 }
 
 test "waiting for the link changes no command and no count, and takes no longer than it has to" (
@@ -92,7 +87,7 @@ test "waiting for the link changes no command and no count, and takes no longer 
 ) {
   command_time = 1ms * milliseconds
   Device.link_time = command_time
-  var switcher = start_wide(command_time)
+  var switcher = start_timed(wide_layout(command_time))
   for (paths, deadline) in requests {
     wanted = connections_of(paths)
     steps = switcher.plan(wanted)
@@ -113,7 +108,7 @@ test "waiting for the link changes no command and no count, and takes no longer 
   }
 
   _ = take switcher
-  for wear in start_wide(command_time).wear() {
+  for wear in start_timed(wide_layout(command_time)).wear() {
     expect wear.closures == Device.closures(wear.relay) and wear.unconfirmed == 0
   }
 }

@@ -4,8 +4,7 @@ import relays { Device, DeviceError, Interrupted, Readback }
 import sim
 import system { FakeDisk }
 import tasks
-import ./either_bench { Call, Either, Stop, start, stop_after }
-import ./bench { layout, matrix, path }
+import ./bench { Call, Either, Stop, layout, matrix, path, start_either, stop_after }
 
 with Device, Readback = matrix()
 with Fs, Disk, FileInfo, FileControl = FakeDisk.new()
@@ -14,7 +13,7 @@ with Fs, Disk, FileInfo, FileControl = FakeDisk.new()
 fn clean_up(edit switcher: Either) { tasks.uncanceled(forever, () => switcher.switch_to([])) }
 
 test "the cleanup outlasts a long answer time" {
-  var switcher = start(layout(), 5s)
+  var switcher = start_either(layout(), 5s)
   switcher.switch_to([path(1, 1)])
   tasks.limit_waits(10ms, () => {
     expect switcher.connect([path(2, 2)]) fails Interrupted {}
@@ -25,7 +24,7 @@ test "the cleanup outlasts a long answer time" {
 }
 
 test "the cleanup opens every relay of a silent matrix" {
-  var switcher = start(layout(), 3s)
+  var switcher = start_either(layout(), 3s)
   switcher.switch_to([path(1, 1)])
   Device.is_silent = true
   tasks.limit_waits(1s, () => {
@@ -37,7 +36,7 @@ test "the cleanup opens every relay of a silent matrix" {
 }
 
 test "the cleanup opens 256 relays" {
-  var switcher = start(layout(columns: 256), each(none, some(2s)))
+  var switcher = start_either(layout(columns: 256), each(none, some(2s)))
   switcher.switch_to(List.filled_by(256, index => path(1, index + 1)))
   stop_after(each(Stop.all), 10ms, () => {
     expect tasks.sleep(1s) is not :woke
@@ -66,25 +65,25 @@ test "wherever a stop falls, and however slow or silent the matrix is, the clean
   sim.set_max_delay(0ms)
   settle = time_of(bench.settle)
   command_time = bench.command.map(scale => time_of(scale)) else 0s
-  answer_time = bench.answer.map(scale => command_time + time_of(scale))
+  answer = bench.answer.map(scale => command_time + time_of(scale))
   Device.link_time = command_time
-  Device.answer_delay = ((answer_time else command_time) - command_time) * answer_percent / 100
+  Device.answer_delay = ((answer else command_time) - command_time) * answer_percent / 100
 
-  var switcher = start(layout(command_time, 4, bench.columns, settle), answer_time)
+  var switcher = start_either(layout(command_time, 4, bench.columns, settle), answer)
   switcher.switch_to(List.filled_by(bench.columns, index => path(1, index + 1)))
-  switcher.ask(:disconnect, [path(1, 1)])
+  switcher.make(:disconnect, [path(1, 1)])
 
   tasks.cancel_when(
     () => stop_after(stop, stop_scale.map(scale => time_of(scale)) else 0s, () => {
       // A call that ends in time leaves the stop to fall in the cleanup.
       wanted = if call is :disconnect { path(1, bench.columns) } else { path(2, 1) }
-      switcher.ask(call, [wanted]) catch _ {}
+      switcher.make(call, [wanted]) catch _ {}
       began = Clock.monotonic()
       clean_up(edit switcher) catch e { expect Device.is_silent and e is DeviceError(_) }
 
       // This is README's time, with 5 ms in place of its 6 s.
       expect Clock.monotonic() - began
-        <= (answer_time else 0s) * 5 + settle * 3 + (command_time + 1ms) * (bench.columns + 3) + 5ms
+        <= (answer else 0s) * 5 + settle * 3 + (command_time + 1ms) * (bench.columns + 3) + 5ms
     }),
     () => {
       if silence_scale is some(scale) and tasks.sleep(time_of(scale)) is :woke {

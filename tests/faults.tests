@@ -4,7 +4,7 @@ import relays { Command, Connection, Device, DeviceError, InUse, Interrupted, La
 import sim { FaultKind }
 import system { FakeDisk }
 import tasks
-import ./bench { at, counts, expect_opens_to_settle, layout, matrix, path, start }
+import ./bench { at, counts, expect_no_harm, layout, matrix, path, start }
 
 with Device = matrix(link: 0s)
 with Fs, Disk, FileInfo, FileControl = FakeDisk.new()
@@ -19,14 +19,6 @@ fn run_script(given: Layout = layout(0s)) {
   for wanted in sets() {
     switcher.switch_to(wanted) catch _ { continue }
     expect Device.closed == Set.of(wanted.map(one => switcher.layout.relay(one)))
-  }
-}
-
-// The count is never above the truth, and each closure that it lacks is there as unconfirmed.
-fn expect_no_harm() {
-  expect not Device.has_joined_sources
-  for wear in start().wear() {
-    expect wear.closures <= Device.closures(wear.relay) <= wear.closures + wear.unconfirmed
   }
 }
 
@@ -56,7 +48,6 @@ test "faults and crashes do no harm on a slow link" {
   command_time = 100ms
   (Device.link_time, Device.close_link_time) = (command_time, 0s)
   simulate(() => sim.with_crashes(() => run_script(layout(command_time))))
-  expect_opens_to_settle(Device.arrivals)
   expect_no_harm()
 }
 

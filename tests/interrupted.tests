@@ -5,14 +5,13 @@ import relays { Device, Interrupted, Readback }
 import sim
 import system { FakeDisk }
 import tasks
-import ./either_bench { Call, Stop, start, stop_after }
-import ./bench { answer_time, counts, layout, matrix, path }
+import ./bench { Call, Stop, answer_time, counts, layout, matrix, path, start_either, stop_after }
 
 with Device, Readback = matrix()
 with Fs, Disk, FileInfo, FileControl = FakeDisk.new()
 
 test "a call whose deadline has passed fails as interrupted, and counts nothing" {
-  var switcher = start(layout())
+  var switcher = start_either()
   switcher.switch_to([path(1, 1)])
   before = switcher.wear()
 
@@ -27,7 +26,7 @@ test "a call whose deadline has passed fails as interrupted, and counts nothing"
   counts = switcher.wear()
   expect counts[1..] == before[1..]
   _ = take switcher
-  expect start(layout()).wear() == counts
+  expect start_either().wear() == counts
 }
 
 type Milliseconds = Int where 0 <= it <= 400
@@ -39,13 +38,13 @@ test "wherever a stop falls, even in a slow save, the call fails as interrupted"
   stop: Stop,
   milliseconds: Milliseconds,
 ) {
-  var switcher = start(layout(), if asks { some(answer_time) } else { none })
+  var switcher = start_either(layout(), if asks { some(answer_time) } else { none })
   switcher.switch_to(if has_saved { [path(1, 1)].list() } else { [] })
   wanted = if call is :disconnect { [path(1, 1)].list() } else { [path(2, 2), path(3, 3)].list() }
 
   sim.set_max_delay(20ms)
   simulate(only: [:slow], () => stop_after(stop, 1ms * milliseconds, () => {
-    switcher.ask(call, wanted) catch e {
+    switcher.make(call, wanted) catch e {
       if tasks.is_canceled() { expect e is Interrupted(_) }
     }
   }))
@@ -53,7 +52,7 @@ test "wherever a stop falls, even in a slow save, the call fails as interrupted"
 
 // A run's first save replaces the file, and a stop in its last sync looks like a failing disk.
 test "a stop in either sync of a run's first save is an interruption" {
-  var switcher = start(layout())
+  var switcher = start_either()
   switcher.switch_to([])
   sim.set_max_delay(5ms)
   simulate(only: [:slow], () => stop_after(each(Stop.all), 1ms * each(1..8), () => {
@@ -62,14 +61,14 @@ test "a stop in either sync of a run's first save is an interruption" {
 }
 
 test "a disk that fails or times out by itself isn't taken for an interruption" {
-  var switcher = start(layout(), each(none, some(answer_time)))
+  var switcher = start_either(layout(), each(none, some(answer_time)))
   switcher.switch_to([path(1, 1)])
   if each(false, true) { Fs.failing_syncs = 1 } else { Disk.sync_yielding.answer_next(:timed_out) }
   expect switcher.connect([path(2, 2)]) fails io.Error { path: "wear.txt", .. }
 }
 
 test "a disk that's full or failing is reported, even if the deadline has passed too" {
-  var switcher = start(layout())
+  var switcher = start_either()
   switcher.switch_to([path(1, 1)])
   tasks.limit_waits(0s, () => if each(false, true) {
     Fs.free_bytes = 0

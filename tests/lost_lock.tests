@@ -6,18 +6,17 @@ import relays { ConnectionsUnknown, Device, Readback }
 import sim
 import system { FakeDisk }
 import tasks
-import ./bench { answer_time, at, layout, matrix, open, path, question }
-import ./either_bench { Call, Either, start }
+import ./bench { Call, Either, answer_time, at, layout, matrix, open, path, question, start_either }
 
 with Device, Readback = matrix()
 with Fs, Disk, FileInfo, FileControl = FakeDisk.new()
 
 test "a script whose folder comes back doesn't join its source to another script's" {
-  var first = start(layout())
+  var first = start_either()
   first.switch_to([path(1, 1)])
   io.rename("wear", "away")
 
-  var second = start(layout())
+  var second = start_either()
   second.switch_to([path(2, 2)])
   _ = take second
 
@@ -31,13 +30,13 @@ test "a script whose folder comes back doesn't join its source to another script
   expect Device.commands.all(command => command is not :close(_))
   _ = take first
 
-  var third = start(layout())
+  var third = start_either()
   third.switch_to([path(3, 2)])
   expect Device.closed.keys() == [at(3, 2)] and not Device.has_joined_sources
 }
 
 test "a script whose folder comes back closes nothing and saves nothing" {
-  var switcher = start(layout())
+  var switcher = start_either()
   switcher.switch_to([path(1, 1)])
   io.rename("wear", "away")
   Device.lines = []
@@ -51,7 +50,7 @@ test "a script whose folder comes back closes nothing and saves nothing" {
   expect switcher.record_replacement(path(1, 1)) fails io.Error { path: "wear.lock", .. }
 
   _ = take switcher
-  expect start(layout()).wear()[0].closures == 1
+  expect start_either().wear()[0].closures == 1
 }
 
 // The lock or its folder is moved away, and this takes its place.
@@ -87,7 +86,7 @@ type Events = List<Event> where it.size <= 10
 
 fn Request.make(self, edit switcher: Either) {
   match self {
-    :ask(call, column) => switcher.ask(call, [path(1, column)])
+    :ask(call, column) => switcher.make(call, [path(1, column)])
     :record_replacement => switcher.record_replacement(path(1, 1))
     :take_reading => if edit switcher is :asking(asking) { _ = asking.take_reading() }
   }
@@ -115,7 +114,7 @@ test "a script is stopped for good by any loss that a call meets, and by nothing
 ) {
   sim.set_max_delay(0ms)
   time = if asks { some(answer_time) } else { none }
-  var switcher = start(layout(), time), is_stopped = false
+  var switcher = start_either(layout(), time), is_stopped = false
   for event in events + [:request(:ask(:switch_to, 1))] {
     match event {
       :request(request) | :troubled(request, _) if is_stopped => {
@@ -135,7 +134,7 @@ test "a script is stopped for good by any loss that a call meets, and by nothing
       }
       :restart => {
         _ = take switcher
-        switcher = start(layout(), time)
+        switcher = start_either(layout(), time)
         is_stopped = false
       }
     }
@@ -165,8 +164,8 @@ LostAt is Readback {
 test "a call fails even if it only finds the lock lost after its last answer" {
   call = each(Call.switch_to, :connect, :disconnect)
   Device.closed = if call is :disconnect { Set.of([at(1, 1)]) } else { Set() }
-  var switcher = start(layout(), answer_time)
+  var switcher = start_either(layout(), answer_time)
   with Readback = LostAt { question: each(1, 2) } {
-    expect switcher.ask(call, [path(1, 1)]) fails io.Error { path: "wear.lock", .. }
+    expect switcher.make(call, [path(1, 1)]) fails io.Error { path: "wear.lock", .. }
   }
 }

@@ -1,18 +1,18 @@
 // Runs generated scripts on a Switcher and on a plain model of the spec, and compares them.
 
-import relays { Connection, ConnectionsUnknown, Device, Refusal, Relay, Switcher }
+import relays { Connection, ConnectionsUnknown, Device, Readback, Refusal, Relay }
 import sim
 import system { FakeDisk }
-import ./bench { at, matrix, path, start }
+import ./bench { Call, Either, at, layout, matrix, path, start_either }
 
-with Device = matrix(link: 0s)
+with Device, Readback = matrix(link: 0s)
 with Fs, Disk, FileInfo, FileControl = FakeDisk.new()
 
 type Number = Int where 1 <= it <= 3
 type Paths = List<(Number, Number)> where it.size <= 4
-type Way = directly | by_commit | then_roll_back
-type Action = ask(Paths, Way) | connect(Paths) | disconnect(Paths) | restart | power_cut
-type Script = List<Action> where it.size <= 12
+type Ending = clean | power_cut
+type Action = make(Call, Paths) | restart(Ending)
+type Script = List<Action> where it.size <= 16
 
 // `is_fresh` is true until a run's first switch, which opens whatever the last run left closed.
 type Model { closed: Set<Relay> = Set(), is_fresh: Bool = true, closures: List<Relay> = [] }
@@ -28,14 +28,13 @@ fn Model.go_to(edit self, wanted: Set<Relay>) {
   @closed = wanted
 }
 
-// Returns false if the request has to be refused.
-fn Model.ask(edit self, paths: Paths, way: Way) -> Bool {
+fn Model.switch_to(edit self, paths: Paths, rolls_back: Bool) -> Bool {
   if paths.any(a => paths.any(b => a.1 == b.1 and a.0 != b.0)) { return false }
   if @is_fresh { (@closed, @is_fresh) = (Set(), false) }
 
   wanted = relays_of(paths)
   before = copy @closed
-  if way is :then_roll_back {
+  if rolls_back {
     @go_to(before.intersection(wanted))
     @go_to(before)
   } else {
@@ -54,24 +53,23 @@ fn Model.connect(edit self, paths: Paths) -> Bool {
   true
 }
 
-fn connect(edit switcher: Switcher, paths: Paths) -> Bool {
-  switcher.connect(connections_of(paths)) catch error {
-    expect error is ConnectionsUnknown(_) | Refusal(:two_sources(_, _))
-    return false
+// Returns false if the request has to be refused.
+fn Model.make(edit self, call: Call, paths: Paths) -> Bool {
+  match call {
+    :switch_to | :begin_and_commit => @switch_to(paths, rolls_back: false)
+    :begin_and_roll_back => @switch_to(paths, rolls_back: true)
+    :connect => @connect(paths)
+    :disconnect => {
+      @go_to(@closed.difference(relays_of(paths)))
+      true
+    }
   }
-
-  true
 }
 
-fn ask(edit switcher: Switcher, paths: Paths, way: Way) -> Bool {
-  wanted = connections_of(paths)
-  {
-    match way {
-      :directly => switcher.switch_to(wanted)
-      :by_commit => switcher.commit(switcher.begin(wanted))
-      :then_roll_back => switcher.roll_back(switcher.begin(wanted))
-    }
-  } catch :two_sources(_, _) {
+fn is_accepted(edit switcher: Either, call: Call, paths: Paths) -> Bool {
+  switcher.make(call, connections_of(paths)) catch error {
+    expect error is Refusal(:two_sources(_, _))
+      or call is :connect and error is ConnectionsUnknown(_)
     return false
   }
 
@@ -79,19 +77,15 @@ fn ask(edit switcher: Switcher, paths: Paths, way: Way) -> Bool {
 }
 
 test "the relays and their counts agree with a model" (script: Script) {
-  var switcher = start(), model = Model {}
+  var switcher = start_either(layout(0s)), model = Model {}
   for action in script {
     match action {
-      :ask(paths, way) => expect ask(edit switcher, paths, way) == model.ask(paths, way)
-      :connect(paths) => expect connect(edit switcher, paths) == model.connect(paths)
-      :disconnect(paths) => {
-        switcher.disconnect(connections_of(paths))
-        model.go_to(model.closed.difference(relays_of(paths)))
-      }
-      :restart | :power_cut => {
+      :make(call, paths) =>
+        expect is_accepted(edit switcher, call, paths) == model.make(call, paths)
+      :restart(ending) => {
         _ = take switcher
-        if action is :power_cut { Disk.restart(Sim.below(9)) }
-        switcher = start()
+        if ending is :power_cut { Disk.restart(Sim.below(9)) }
+        switcher = start_either(layout(0s))
         model.is_fresh = true
       }
     }

@@ -1,15 +1,13 @@
 // The rules of reading back that have to hold whatever fails, and wherever a script is killed.
 
 import io
-import relays {
-  Command, Connection, Device, DeviceError, InUse, Readback, ReadbackSwitcher, Refusal, Relay,
-}
+import relays { Connection, Device, DeviceError, InUse, Readback, Refusal, Relay }
 import sim
 import system { FakeDisk }
 import tasks
 import ./bench {
-  answer_time, at, close, expect_opens_to_settle, layout, link_time, matrix, path, question,
-  start_readback,
+  Call, Either, Killed, answer_time, at, close, expect_no_harm, expect_opens_to_settle, layout,
+  link_time, matrix, path, question, start_readback,
 }
 
 with Device, Readback = matrix(), Unread = Answers {}
@@ -55,17 +53,6 @@ QueuedAnswers is Readback {
   }
 }
 
-// The script dies just after it has written this many more commands.
-type Killed { writes: Int }
-
-Killed is Device {
-  fn send(edit self, command: Command) fails DeviceError {
-    Device.send(command)
-    @writes -= 1
-    if @writes == 0 { fail DeviceError { reason: "the script was killed" } }
-  }
-}
-
 test "a new script lets a killed one's open settle, however short the answer time is" {
   time = each(answer_time, 2 * link_time)
   Device.close_link_time = 0s
@@ -81,7 +68,7 @@ test "a new script lets a killed one's open settle, however short the answer tim
   var second = start_readback(time)
   second.switch_to([path(2, 1)])
   expect Device.lines == [question, close(2, 1), question] and not Device.has_joined_sources
-  expect_opens_to_settle(Device.arrivals)
+  expect_opens_to_settle()
 }
 
 test "an answer that's still on its way when a call stops isn't taken by the next" {
@@ -118,27 +105,19 @@ type Paths = [Number?; 2]  // Each column's row.
 type Few = Int where 1 <= it <= 4
 type Deadline = Int where 0 <= it <= 400
 type Trouble = deadline(Deadline) | write_is_lost(Few) | killed_after_write(Few)
-type Call = switch_to | connect | disconnect
 type Action = ask(Call, Paths, Trouble?) | restart | reset
-type Script = List<Action> where it.size <= 10
+type Script = List<Action> where it.size <= 16
 type Milliseconds = Int where 0 <= it <= 60
 
 fn expect_to_be_closed(wanted: [Connection]) {
   expect Device.closed == Set.of(wanted.map(one => layout().relay(one)))
 }
 
-fn ask(edit switcher: ReadbackSwitcher, call: Call, wanted: [Connection]) {
-  match call {
-    :switch_to => switcher.switch_to(wanted)
-    :connect => switcher.connect(wanted)
-    :disconnect => switcher.disconnect(wanted)
-  }
-}
-
 fn expect_to_be_done(call: Call, wanted: [Connection], before: Set<Relay>) {
   given = Set.of(wanted.map(one => layout().relay(one)))
   match call {
-    :switch_to => expect_to_be_closed(wanted)
+    :switch_to | :begin_and_commit => expect_to_be_closed(wanted)
+    :begin_and_roll_back => expect Device.closed == before
     :connect => expect Device.closed == before.union(given)
     :disconnect => expect Device.closed == before.difference(given)
   }
@@ -152,7 +131,7 @@ test "whatever stopped the last call, opens settle and no old answer is taken" (
   command_time = 1ms * link_ms
   time = command_time + 1ms * (answer_ms + 1)
   (Device.link_time, Device.close_link_time) = (command_time, 0s)
-  var switcher = start_readback(time, command_time)
+  var switcher = Either.asking(start_readback(time, command_time))
   for action in script {
     match action {
       :ask(call, paths, trouble) => {
@@ -163,7 +142,7 @@ test "whatever stopped the last call, opens settle and no old answer is taken" (
         delay = sim.one_of([command_time, time])
         before = Device.closed
         with Readback = QueuedAnswers { delay }, Device = Killed { writes } {
-          tasks.limit_waits(time_limit, () => ask(edit switcher, call, wanted)) catch e {
+          tasks.limit_waits(time_limit, () => switcher.make(call, wanted)) catch e {
             expect trouble is not none or call is :connect and e is Refusal(_)
             continue
           }
@@ -173,7 +152,7 @@ test "whatever stopped the last call, opens settle and no old answer is taken" (
       }
       :restart => {
         _ = take switcher
-        switcher = start_readback(time, command_time)
+        switcher = Either.asking(start_readback(time, command_time))
       }
       :reset => {
         // A reset can't overtake a command that's on the link.
@@ -183,19 +162,10 @@ test "whatever stopped the last call, opens settle and no old answer is taken" (
   }
 
   expect not Device.has_joined_sources
-  expect_opens_to_settle(Device.arrivals)
+  expect_opens_to_settle()
 }
 
 fn sets() -> List<List<Connection>> { [[path(1, 1), path(2, 2)], [path(2, 1), path(2, 2)], []] }
-
-// The count is never above the truth, and each closure that it lacks is there as unconfirmed.
-fn expect_no_harm() {
-  expect not Device.has_joined_sources
-  expect_opens_to_settle(Device.arrivals)
-  for wear in start_readback().wear() {
-    expect wear.closures <= Device.closures(wear.relay) <= wear.closures + wear.unconfirmed
-  }
-}
 
 test "faults and crashes join no sources, and neither add nor hide a closure" {
   (Device.closed, Device.close_link_time) = (Set.of([at(3, 1)]), 0s)

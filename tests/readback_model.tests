@@ -1,22 +1,19 @@
 // Runs generated scripts on a ReadbackSwitcher and on a plain model of its rules, while relays weld
 // or die and people meddle with the matrix.
 
-import relays {
-  Connection, Device, DeviceError, Line, Readback, ReadbackSwitcher, Refusal, Relay, WrongRelays,
-}
+import relays { Connection, Device, DeviceError, Line, Readback, Refusal, Relay, WrongRelays }
 import system { FakeDisk }
-import ./bench { at, matrix, open_all, path, question, start_readback }
+import ./bench { Call, Either, at, layout, matrix, open_all, path, question, start_readback }
 
 with Device, Readback = matrix()
 with Fs, Disk, FileInfo, FileControl = FakeDisk.new()
 
 type Number = Int where 1 <= it <= 2
 type Paths = [Number?; 2]  // Each column's row.
-type Way = directly | by_commit | then_roll_back | by_connect | by_disconnect
 type Mishap = weld(Number, Number) | die(Number, Number) | close_by_hand(Number, Number) | reset
 
 type Action =
-  | ask(Paths, Way)
+  | make(Call, Paths)
   | clear_column(Number)
   | take_reading
   | restart
@@ -105,30 +102,22 @@ fn Model.disconnect(edit self, given: Set<Relay>) -> Outcome {
   @check(others)
 }
 
-fn Model.ask(edit self, wanted: Set<Relay>, way: Way) -> Outcome {
-  if way is :directly { return @switch_to(wanted) }
-  if way is :by_connect { return @connect(wanted) }
-  if way is :by_disconnect { return @disconnect(wanted) }
+fn Model.make(edit self, wanted: Set<Relay>, call: Call) -> Outcome {
+  if call is :switch_to { return @switch_to(wanted) }
+  if call is :connect { return @connect(wanted) }
+  if call is :disconnect { return @disconnect(wanted) }
 
   before = if is_usable(@closed) { copy @closed } else { Set<Relay>() }
   outcome = @open_unwanted(wanted)
   if outcome != :done {
     outcome
   } else {
-    @switch_to(if way is :by_commit { wanted } else { before })
+    @switch_to(if call is :begin_and_commit { wanted } else { before })
   }
 }
 
-fn ask(edit switcher: ReadbackSwitcher, wanted: [Connection], way: Way) -> Outcome {
-  {
-    match way {
-      :directly => switcher.switch_to(wanted)
-      :by_commit => switcher.commit(switcher.begin(wanted))
-      :then_roll_back => switcher.roll_back(switcher.begin(wanted))
-      :by_connect => switcher.connect(wanted)
-      :by_disconnect => switcher.disconnect(wanted)
-    }
-  } catch error {
+fn outcome_of(edit switcher: Either, wanted: [Connection], call: Call) -> Outcome {
+  switcher.make(call, wanted) catch error {
     if error is Refusal(_) {
       expect_to_know_the_connections(switcher)
       return :refused
@@ -146,8 +135,8 @@ fn ask(edit switcher: ReadbackSwitcher, wanted: [Connection], way: Way) -> Outco
   :done
 }
 
-fn expect_to_know_the_connections(switcher: ReadbackSwitcher) {
-  listed = switcher.connections().map(all => Set.of(all.map(one => switcher.layout().relay(one))))
+fn expect_to_know_the_connections(switcher: Either) {
+  listed = switcher.connections().map(all => Set.of(all.map(one => layout().relay(one))))
   expect listed == if is_usable(Device.closed) { some(Device.closed) } else { none }
 }
 
@@ -170,32 +159,33 @@ fn suffer(mishap: Mishap) {
   }
 }
 
-fn expect_to_agree(edit switcher: ReadbackSwitcher, edit model: Model, wanted: [Relay], way: Way) {
+fn expect_to_agree(edit switcher: Either, edit model: Model, wanted: [Relay], call: Call) {
   (model.closed, model.lines, Device.lines) = (Device.closed, [], [])
-  expected = model.ask(Set.of(wanted), way)
-  expect ask(edit switcher, wanted.map(relay => path(relay.row, relay.column)), way) == expected
+  expected = model.make(Set.of(wanted), call)
+  expect outcome_of(edit switcher, wanted.map(relay => path(relay.row, relay.column)), call)
+    == expected
   expect Device.closed == model.closed and Device.lines.size == model.lines.size
   expect between_questions(Device.lines) == between_questions(model.lines)
 }
 
 test "what's sent, what's reported and the counts agree with a model" (script: Script) {
-  var switcher = start_readback(), model = Model {}
+  var switcher = Either.asking(start_readback()), model = Model {}
   for action in script {
     match action {
-      :ask(paths, way) => {
+      :make(call, paths) => {
         wanted = [1, 2].filter_map(column => paths[column - 1].map(row => at(row, column)))
-        expect_to_agree(edit switcher, edit model, wanted, way)
+        expect_to_agree(edit switcher, edit model, wanted, call)
       }
       :clear_column(column) => {
-        expect_to_agree(edit switcher, edit model, [at(1, column), at(2, column)], :by_disconnect)
+        expect_to_agree(edit switcher, edit model, [at(1, column), at(2, column)], :disconnect)
       }
       :take_reading => if not Device.is_silent {
-        expect Set.of(switcher.take_reading()) == Device.closed
+        expect edit switcher is :asking(asking) and Set.of(asking.take_reading()) == Device.closed
         expect_to_know_the_connections(switcher)
       }
       :restart => {
         _ = take switcher
-        switcher = start_readback()
+        switcher = Either.asking(start_readback())
       }
       :suffer(mishap) => suffer(mishap)
       :stray_relay => Device.closed.add(at(5, 3))

@@ -4,7 +4,7 @@ import io
 import relays { Command, Connection, Device, DeviceError, Interrupted, Switcher }
 import system { FakeDisk }
 import tasks
-import ./bench { at, layout, link_time, matrix, path, start_timed }
+import ./bench { Killed, at, layout, link_time, matrix, path, start_timed }
 
 with Device = matrix()
 with Fs, Disk, FileInfo, FileControl = FakeDisk.new()
@@ -79,26 +79,17 @@ test "each half of a transaction returns once its last command has settled" {
   expect switcher.wear()[..4].all(wear => wear.closures == 2)
 }
 
-// The script dies just after it has written this command.
-type KilledAfter { command: Command }
-
-KilledAfter is Device {
-  fn send(self, command: Command) fails DeviceError {
-    Device.send(command)
-    if command == @command { fail DeviceError { reason: "the script was killed" } }
-  }
-}
-
-fn run_until_killed(last: Command) {
+fn run_until_killed(writes: Int) {
   var switcher = start_timed(layout(columns: 16))
-  with Device = KilledAfter { command: last } {
+  with Device = Killed { writes } {
     expect switcher.switch_to(r1_on_first(16)) fails DeviceError { .. }
   }
 }
 
 test "a script allows for what killed ones left on the link" {
-  run_until_killed(:close(at(1, 3)))
-  for _ in 0..each(0, 5) { run_until_killed(:open_all) }
+  // The first is killed after its third close, and the others after `open_all`.
+  run_until_killed(writes: 4)
+  for _ in 0..each(0, 5) { run_until_killed(writes: 1) }
 
   Device.close_link_time = 1ms
   var switcher = start_timed(layout(columns: 16))
