@@ -1,9 +1,9 @@
 #!/usr/bin/env python3
 """Checks that scripts with no answer time need no new grant, port, case or failure."""
 
-import pathlib
-import subprocess
 import tempfile
+
+from app import App
 
 # This was README's example before the matrix could be asked.
 SCRIPT = """\
@@ -99,39 +99,22 @@ fn run(edit switcher: Switcher) fails Refusal | DeviceError | Interrupted | io.E
 
 fn main() {
   layout = Layout(["a", "b"], ["x"], 1ms, 1000)
-  var switcher = Switcher.open(layout, grants.writable("wear"))
+  var switcher = Switcher.open(layout, grants.writable("/var/lib/relay0"))
   with Device = Printer {} { run(edit switcher) }
 }
 """
 
-package = pathlib.Path.cwd()
-
 with tempfile.TemporaryDirectory() as folder:
-    app = pathlib.Path(folder)
+    app = App(folder, grants="files, Timer, Clock")
+    app.write("src/main.stet", SCRIPT)
+    app.write("src/main.tests", TESTS)
+    app.stet("test")
 
-    def stet(*args):
-        run = subprocess.run(["stet", *args], cwd=app, capture_output=True, text=True)
-        return run.returncode, run.stdout + run.stderr
+    app.write("src/main.stet", SCRIPT.replace("command_time: 2ms", "command_time: 1ms"))
+    output = app.stet("test", code=1)
+    assert "expect not Device.has_joined_sources" in output, output
 
-    code, output = stet("new", ".", "tool", "empty")
-    assert code == 0, output
-
-    # This asks for the grants, which come next.
-    _, added = stet("add", package, "lab/relays")
-    grants = (app / "package.stet").read_text()
-    grants = grants.replace("may run nothing", "may edit /dev/relay0, /var/lib/relay0, ./wear")
-    (app / "package.stet").write_text(grants.rstrip() + "\n  may use files, Timer, Clock\n")
-
-    (app / "src/main.stet").write_text(SCRIPT)
-    (app / "src/main.tests").write_text(TESTS)
-    code, output = stet("test")
-    assert code == 0, added + output
-
-    (app / "src/main.stet").write_text(SCRIPT.replace("command_time: 2ms", "command_time: 1ms"))
-    code, output = stet("test")
-    assert code == 1 and "expect not Device.has_joined_sources" in output, output
-
-    (app / "src/main.tests").unlink()
-    (app / "src/main.stet").write_text(OWN_PROTOCOL)
-    code, output = stet("run", "src/main.stet")
-    assert code == 0 and "RESET\nON 1\nOFF 1\nON 2\n" in output, output
+    (app.folder / "src/main.tests").unlink()
+    app.write("src/main.stet", OWN_PROTOCOL)
+    output = app.stet("run", "src/main.stet")
+    assert "RESET\nON 1\nOFF 1\nON 2\n" in output, output

@@ -5,9 +5,9 @@ import pathlib
 import subprocess
 import tempfile
 
-import readme
+from app import App, examples
 
-scripts = [example for example in readme.examples if "fn main" in example]
+scripts = [example for example in examples if "fn main" in example]
 demos = sorted(pathlib.Path("demo").glob("*.stet"))
 assert scripts and demos
 REQUESTS = {"readback.stet": ["switch", "r1:c1"]}
@@ -40,7 +40,7 @@ def check(app, name, command, asks):
 
 for demo in demos:
     with tempfile.TemporaryDirectory() as folder:
-        app = readme.App(folder)
+        app = App(folder)
         program = app.folder / "demo"
         subprocess.run(["stet", "build", demo, "--dev", "-o", program], check=True)
         command = [program, app.device, app.wear, *REQUESTS.get(demo.name, [])]
@@ -48,5 +48,5 @@ for demo in demos:
 
 for number, script in enumerate(scripts, start=1):
     with tempfile.TemporaryDirectory() as folder:
-        app = readme.App(folder)
+        app = App(folder)
         check(app, f"README's script {number}", [app.build(script)], asks="ReadbackFile" in script)
