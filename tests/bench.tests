@@ -139,6 +139,12 @@ pub fn stop_after<E>(stop: Stop, time: Duration, work: fn() fails E) fails E {
   }
 }
 
+// Returns what a call's failure says.
+pub fn message_of<E: Shown>(call: fn() fails E) -> Text {
+  call() catch e { return "{e}" }
+  panic("the call succeeded")
+}
+
 // The script dies just after it has written this many more commands. With zero, it never does.
 pub type Killed { pub writes: Int }
 

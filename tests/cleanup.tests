@@ -1,10 +1,12 @@
 // The recommended way to open every relay after a deadline or a cancel.
 
+import file_details
+import io
 import relays { Device, DeviceError, Interrupted, Readback }
 import sim
 import system { FakeDisk }
 import tasks
-import ./bench { Call, Either, Stop, layout, matrix, path, start_either, stop_after }
+import ./bench { Call, Either, Stop, layout, matrix, open_all, path, start_either, stop_after }
 
 with Device, Readback = matrix()
 with Fs, Disk, FileInfo, FileControl = FakeDisk.new()
@@ -44,6 +46,20 @@ test "the cleanup opens 256 relays" {
   })
 
   expect Device.closed.is_empty()
+}
+
+test "the cleanup sends nothing while a symbolic link has taken the lock's place" {
+  var switcher = start_either()
+  switcher.switch_to([path(1, 1)])
+  io.rename("wear/wear.lock", "wear/real.lock")
+  file_details.make_symlink("real.lock", "wear/wear.lock")
+  Device.lines = []
+  expect clean_up(edit switcher) fails io.Error { path: "wear.lock", .. }
+  expect Device.lines.is_empty()
+
+  io.remove("wear/wear.lock")
+  expect clean_up(edit switcher) fails io.Error { path: "wear.lock", .. }
+  expect Device.lines == [open_all]
 }
 
 type Columns = Int where 1 <= it <= 12

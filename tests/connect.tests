@@ -4,7 +4,7 @@ import io
 import relays { Command, Connection, ConnectionsUnknown, Device, DeviceError, Switcher }
 import system { FakeDisk }
 import ./bench {
-  at, close, counts, link_time, matrix, open, open_all, path, settle_time, start_timed,
+  at, close, counts, link_time, matrix, message_of, open, open_all, path, settle_time, start_timed,
 }
 
 with Device = matrix()
@@ -48,6 +48,8 @@ test "a new script can't connect until it has switched" {
   Device.closed = Set.of([at(1, 1)])
   var switcher = start_timed()
   expect switcher.connect([path(2, 1)]) fails ConnectionsUnknown {}
+  expect message_of(() => switcher.connect([path(3, 3)]))
+    == "it isn't known what's connected, so a switch has to come first"
   expect switcher.connect([path(9, 1)]) fails :unknown_row("r9")
   switcher.connect([])
   expect Device.lines.is_empty() and switcher.connections() is none

@@ -1,11 +1,12 @@
 // People and other programs change the wear folder while a script is running.
 
+import file_details
 import io
 import relays { Connection, Device, InUse, Switcher }
 import sim
 import system { FakeDisk }
 import tasks
-import ./bench { at, layout, matrix, path, settle_time, start }
+import ./bench { at, counts, layout, matrix, open, path, settle_time, start, start_timed }
 
 with Device = matrix(link: 0s)
 with Fs, Disk, FileInfo, FileControl = FakeDisk.new()
@@ -46,6 +47,25 @@ test "closures are still saved after an editor has kept the wear file as its bac
   switcher.switch_to([path(2, 1)])
   _ = take switcher
   expect start().wear_of(path(2, 1)).closures == 1
+}
+
+test "no relay closes while a symbolic link has taken the wear file's place" {
+  var switcher = start_timed()
+  switcher.switch_to([path(1, 1)])
+  io.rename("wear/wear.txt", "wear/real.txt")
+  file_details.make_symlink("real.txt", "wear/wear.txt")
+  saved = io.read("wear/real.txt")
+
+  Device.lines = []
+  expect switcher.switch_to([path(2, 1)]) fails io.Error { path: "wear.txt", .. }
+  expect Device.lines == [open(1, 1)]
+  expect file_details.link_target("wear/wear.txt") == "real.txt".bytes
+  expect io.read("wear/real.txt") == saved
+
+  io.remove("wear/wear.txt")
+  switcher.switch_to([path(2, 1)])
+  _ = take switcher
+  expect counts(start().wear()) == [(path(1, 1), 1, 0), (path(2, 1), 1, 0)]
 }
 
 type Meddling = remove_lock | replace_lock | swap_folder_for_a_copy

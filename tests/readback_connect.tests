@@ -3,7 +3,9 @@
 import relays { Device, DeviceError, Interrupted, Readback, WrongRelays }
 import system { FakeDisk }
 import tasks
-import ./bench { at, close, counts, matrix, open, path, question, settle_time, start_readback }
+import ./bench {
+  at, close, counts, matrix, message_of, open, path, question, settle_time, start_readback,
+}
 
 with Device, Readback = matrix()
 with Fs, Disk, FileInfo, FileControl = FakeDisk.new()
@@ -110,6 +112,14 @@ test "a relay outside the layout is left alone, and still takes up its column" {
   expect switcher.connections() is none
 }
 
+test "connect is refused if two rows are on a column outside the layout" {
+  Device.closed = Set.of([at(1, 5), at(2, 5)])
+  var switcher = start_readback()
+  expect message_of(() => switcher.connect([path(3, 3)]))
+    == "r1 and r2 can't both be connected to unnamed column 5"
+  expect Device.lines == [question]
+}
+
 test "connect reports any other relay that has moved, and takes back a dead one's count" {
   var switcher = start_readback()
   Readback.ask.answer_next(:closed([at(1, 1)]))
@@ -132,7 +142,28 @@ test "a relay that's unexpectedly found open settles before connect closes anoth
   expect not Device.has_joined_sources and Clock.monotonic() - began == settle_time * 2
 }
 
-test "it also settles before a disconnect of it returns, and holds up no other" {
+test "so does one that a failed connect closed, if it's reset just before the next question" {
+  var switcher = start_readback(command_time: 0s)
+  (Device.link_time, Device.is_silent) = (0s, true)
+  Readback.ask.answer_next(:closed([]))
+  expect switcher.connect([path(1, 1)]) fails DeviceError { .. }
+  expect Device.commands == [:close(at(1, 1))]
+
+  Device.is_silent = false
+  reset_at = Clock.monotonic() + 99ms
+  _ = tasks.all(
+    () => switcher.connect([path(2, 1)]),
+    () => {
+      _ = tasks.sleep(99ms)
+      Device.reset()
+    },
+  )
+
+  expect Device.commands[1..] == [:close(at(2, 1))] and not Device.has_joined_sources
+  expect Device.arrivals[1].time - reset_at >= settle_time
+}
+
+test "such a relay also settles before a disconnect of it returns, and holds up no other" {
   var switcher = start_readback(command_time: 0s)
   Device.link_time = 0s
   switcher.connect([path(1, 1)])

@@ -3,7 +3,8 @@
 import relays { Connection, Device, DeviceError, Readback, ReadbackSwitcher, WrongRelays }
 import system { FakeDisk }
 import ./bench {
-  at, close, counts, layout, matrix, open, open_all, path, question, start, start_readback,
+  at, close, counts, layout, matrix, message_of, open, open_all, path, question, start,
+  start_readback,
 }
 
 with Device, Readback = matrix()
@@ -83,4 +84,18 @@ test "nor does it when it has kept no relay, and its second answer doesn't come"
   Readback.ask.answer_next(:closed([at(1, 1)]))
   expect begin_and_commit(edit switcher, [path(2, 1)]) fails DeviceError { .. }
   expect Device.lines == [open(1, 1), question]
+}
+
+test "a commit or a rollback to no connections opens everything if there's no answer" {
+  commits = each(true, false)
+  var switcher = start_readback()
+  message = message_of(() => {
+    transaction = switcher.begin(if commits { [] } else { [path(1, 1)].list() })
+    (Device.closed, Device.is_silent, Device.lines) = (Set.of([at(3, 3)]), true, [])
+    if commits { switcher.commit(take transaction) } else { switcher.roll_back(take transaction) }
+  })
+
+  expect message == "no answer from the matrix: none came within 100ms"
+  expect Device.lines == [question, open_all]
+  expect Device.closed.is_empty() and switcher.connections() is none
 }

@@ -89,8 +89,13 @@ test "an answer is late even if its provider couldn't be stopped" {
 test "a matrix that never stops talking isn't asked" {
   var switcher = start_readback()
   Readback.discard_input.answer_next(:timed_out)
-  expect switcher.take_reading() fails DeviceError { .. }
-  expect Device.lines.is_empty()
+  _ = switcher.take_reading() catch error {
+    expect error is DeviceError(_) and "{error}" == "no answer from the matrix: it kept on talking"
+    expect Device.lines.is_empty()
+    return
+  }
+
+  panic("the reading succeeded")
 }
 
 test "a script's own deadline isn't blamed on the matrix" {

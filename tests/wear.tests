@@ -3,7 +3,7 @@ import io
 import relays { Connection, Device, DeviceError, Interrupted, Layout, Switcher, Wear }
 import system { FakeDisk }
 import tasks
-import ./bench { at, counts, matrix, path, settle_time, start }
+import ./bench { at, counts, matrix, message_of, path, settle_time, start, start_timed }
 
 with Device = matrix(link: 0s)
 with Fs, Disk, FileInfo, FileControl = FakeDisk.new()
@@ -102,6 +102,20 @@ test "a relay that's been replaced starts from zero, once that's saved" {
   _ = take switcher
   Disk.restart(0)
   expect start().wear()[..2].map(wear => wear.closures) == [0, 2]
+}
+
+test "a replacement is refused for an unknown name, and leaves its relay connected" {
+  var switcher = start_timed()
+  switcher.switch_to([path(1, 1)])
+  expect message_of(() => switcher.record_replacement(path(9, 1))) == "no row is named r9"
+  expect message_of(() => switcher.record_replacement(path(1, 9))) == "no column is named c9"
+  expect counts(switcher.wear()) == [(path(1, 1), 1, 0)]
+
+  Device.lines = []
+  switcher.record_replacement(path(1, 1))
+  expect switcher.connections() == [path(1, 1)]
+  switcher.switch_to([path(1, 1)])
+  expect Device.lines.is_empty() and counts(switcher.wear()).is_empty()
 }
 
 test "a call that ran out of time has changed no count after a restart" {
