@@ -42,9 +42,9 @@ pub fn Switcher.connect(edit self, connections: [Connection])
       and identical(@current, was.current)
   }
 
-  given = layout.route(@layout, connections).relays()
+  given = layout.routing_for_request(@layout, connections).relays()
   if @current is some(routing) {
-    @move_to(layout.combine(@layout, routing.relays() + given))
+    @move_to(layout.routing_for_relays(@layout, routing.relays() + given))
   } else if connections.is_empty() {
     @wear_file.check_lock()
   } else {
@@ -91,7 +91,7 @@ pub fn Switcher.disconnect(edit self, connections: [Connection])
     fails Refusal and Device.send never called and identical(@current, was.current)
   }
 
-  given = layout.relays_of(@layout, connections)
+  given = layout.relays_for_request(@layout, connections)
   if @current is some(routing) { return @move_to(routing.after_opening(given)) }
 
   // A command may have been left on the link, as before `open_all`.
@@ -137,15 +137,19 @@ pub fn ReadbackSwitcher.connect(edit self, connections: [Connection])
   claim if not matrix.allows(connections) { fails Refusal and Readback.ask never called }
   claim if fails Refusal and matrix.allows(connections) {
     last Readback.ask returned :closed(relays)
-      and not layout.has_one_row_per_column(relays + layout.route(matrix, connections).relays())
+      and not layout.has_one_row_per_column(
+        relays + layout.routing_for_request(matrix, connections).relays()
+      )
   }
 
   claim if fails Refusal { Device.send never called } else { succeeds or @has_forgotten() }
 
-  given = layout.route(@switcher.layout, connections).relays()
+  given = layout.routing_for_request(@switcher.layout, connections).relays()
   closed = @ask()
   @start_from(closed)
-  if not given.is_empty() { _ = layout.combine(@switcher.layout, closed + given) }
+  if not given.is_empty() {
+    _ = layout.routing_for_relays(@switcher.layout, closed + given)
+  }
 
   closing = Set.of(given).difference(Set.of(closed)).keys()
   settles_first = not closing.is_empty() and not @releasing.is_empty()
@@ -192,7 +196,7 @@ pub fn ReadbackSwitcher.disconnect(edit self, connections: [Connection])
     fails Refusal and Readback.ask never called and Device.send never called
   }
 
-  given = layout.relays_of(@switcher.layout, connections)
+  given = layout.relays_for_request(@switcher.layout, connections)
   closed = @ask()
   @start_from(closed)
   opening = Set.of(given).intersection(Set.of(closed)).keys()
@@ -271,7 +275,7 @@ fn ReadbackSwitcher.move_just(
     fail e
   }
 
-  @switcher.go_by(layout.routing_of(@switcher.layout, expected))
+  @switcher.go_by(layout.routing_for_answer(@switcher.layout, expected))
   prove @switcher.goes_by(expected)
   prove moves_nothing or has_listed_just(expected)
 }

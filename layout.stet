@@ -145,34 +145,8 @@ pub fn Layout.connection(self, relay: Relay) -> Connection {
   Connection { row: @rows[relay.row - 1], column: @columns[relay.column - 1] }
 }
 
-// The connections are a set, so it does no harm to list one twice.
-pub fn route(layout: Layout, connections: [Connection]) -> Routing fails Refusal {
-  claim succeeds == layout.allows(connections)
-  claim if succeeds { has_relays_of(layout, result) }
-  claim if succeeds {
-    every relay: Relay { result.has(relay) == layout.asks_for(connections, relay) }
-  }
-
-  var routing = Routing()
-  for done, connection in connections {
-    invariant layout.allows(connections[..done])
-    invariant every relay: Relay {
-      routing.has(relay) == layout.asks_for(connections[..done], relay)
-    }
-
-    relay = layout.relay(connection)
-    if routing.source_of(relay.column) is some(row) and row != relay.row {
-      fail Refusal.two_sources(layout.connection(Relay { ..relay, row }), connection)
-    }
-
-    routing.put(relay)
-  }
-
-  routing
-}
-
-// Lists each connection's relay once. Unlike `route`, it allows several rows on a column.
-pub fn relays_of(layout: Layout, connections: [Connection]) -> List<Relay> fails Refusal {
+// Lists each connection's relay once, and allows several rows on a column.
+pub fn relays_for_request(layout: Layout, connections: [Connection]) -> List<Relay> fails Refusal {
   claim succeeds == layout.has_all_names_of(connections)
   claim if succeeds {
     every relay: Relay { result.has(relay) == layout.asks_for(connections, relay) }
@@ -190,29 +164,52 @@ pub fn relays_of(layout: Layout, connections: [Connection]) -> List<Relay> fails
   relays.keys()
 }
 
-// Returns what's connected when these relays are closed. It's none if they have two rows on a
-// column, or one is outside the layout.
-pub fn routing_of(layout: Layout, closed: [Relay]) -> Routing? {
+// Returns what a script asks to have connected. It does no harm to list a connection twice.
+pub fn routing_for_request(layout: Layout, connections: [Connection]) -> Routing fails Refusal {
+  claim succeeds == layout.allows(connections)
+  claim if succeeds { covers(layout, result) }
+  claim if succeeds {
+    every relay: Relay { result.has(relay) == layout.asks_for(connections, relay) }
+  }
+
+  var relays = List<Relay>()
+  for done, connection in connections {
+    invariant layout.has_all_names_of(connections[..done])
+    invariant every relay: Relay {
+      relays.has(relay) == layout.asks_for(connections[..done], relay)
+    }
+
+    relay = layout.relay(connection) catch unknown_name {
+      // The refusal is for the first fault in the list, which may be two rows on a column.
+      _ = routing_for_relays(layout, relays)
+      fail unknown_name
+    }
+
+    relays.push(relay)
+  }
+
+  routing_for_relays(layout, relays)
+}
+
+// Returns what's connected, if the matrix says that these relays are closed. It's none if they have
+// two rows on a column, or one is outside the layout.
+pub fn routing_for_answer(layout: Layout, closed: [Relay]) -> Routing? {
   claim (result is not none) == layout.can_keep(closed)
   claim if result is some(routing) {
     every relay: Relay { routing.has(relay) == closed.has(relay) }
   }
 
-  var routing = Routing()
-  for relay in closed {
-    if not (1 <= relay.row <= layout.rows.size and 1 <= relay.column <= layout.columns.size) {
-      return none
-    }
-
-    if routing.source_of(relay.column) is some(row) and row != relay.row { return none }
-    routing.put(relay)
+  (rows, columns) = (layout.rows.size, layout.columns.size)
+  if not closed.all(relay => 1 <= relay.row <= rows and 1 <= relay.column <= columns) {
+    return none
   }
 
-  routing
+  routing_for_relays(layout, closed) catch _ { return none }
 }
 
 // Returns what's connected when all of these relays are closed, unless two rows are on a column.
-pub fn combine(layout: Layout, relays: [Relay]) -> Routing fails Refusal {
+// They may be outside the layout, which only gives the names for a refusal.
+pub fn routing_for_relays(layout: Layout, relays: [Relay]) -> Routing fails Refusal {
   claim succeeds == has_one_row_per_column(relays)
   claim if succeeds {
     every relay: Relay { result.has(relay) == relays.has(relay) }
@@ -282,7 +279,7 @@ pub spec fn Layout.can_keep(self, closed: [Relay]) -> Bool {
   }
 }
 
-pub spec fn has_relays_of(layout: Layout, routing: Routing) -> Bool {
+pub spec fn covers(layout: Layout, routing: Routing) -> Bool {
   every relay: Relay {
     if routing.has(relay) { layout.has_relay(relay) }
   }

@@ -34,22 +34,29 @@ test "rows and columns are numbered from 1" {
 }
 
 test "a source may feed several columns, and a repeat is ignored" {
-  routing = route(bench(), [path("psu", "scope"), path("psu", "dut"), path("psu", "scope")])
+  routing =
+    routing_for_request(bench(), [path("psu", "scope"), path("psu", "dut"), path("psu", "scope")])
   expect routing.relays() == [Relay { row: 1, column: 2 }, Relay { row: 1, column: 1 }]
 }
 
 test "a name that the matrix doesn't have is refused" {
-  expect route(bench(), [path("dut", "dut")]) fails :unknown_row("dut")
-  expect route(bench(), [path("psu", "psu")]) fails :unknown_column("psu")
+  expect routing_for_request(bench(), [path("dut", "dut")]) fails :unknown_row("dut")
+  expect routing_for_request(bench(), [path("psu", "psu")]) fails :unknown_column("psu")
 }
 
 test "two sources on one column are refused, by name" {
   wanted = [path("psu", "dut"), path("psu", "scope"), path("siggen", "dut")]
-  _ = route(bench(), wanted) catch refusal {
+  _ = routing_for_request(bench(), wanted) catch refusal {
     expect "{refusal}" == "psu and siggen can't both be connected to dut"
   }
 
-  expect route(bench(), wanted) fails :two_sources(_, _)
+  expect routing_for_request(bench(), wanted) fails :two_sources(_, _)
+}
+
+test "a request with two faults is refused for the first" {
+  (clash, unknown) = ([path("psu", "dut"), path("siggen", "dut")], [path("oven", "dut")])
+  expect routing_for_request(bench(), clash.list() + unknown) fails :two_sources(_, _)
+  expect routing_for_request(bench(), unknown.list() + clash) fails :unknown_row("oven")
 }
 
 expect "{path("psu", "dut")}" == "psu to dut"

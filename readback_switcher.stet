@@ -129,7 +129,7 @@ pub fn ReadbackSwitcher.switch_to(edit self, wanted: [Connection])
     fails Refusal and Readback.ask never called and Device.send never called
   }
 
-  target = layout.route(@switcher.layout, wanted)
+  target = layout.routing_for_request(@switcher.layout, wanted)
   closed = @ask_or_open_all(wants_nothing: wanted.is_empty())
   @start_from(closed)
   @break_paths(target)
@@ -165,7 +165,7 @@ fn ReadbackSwitcher.start_from(edit self, closed: [Relay]) {
 
   @releasing.add_all(Set.of(@should_be_closed).difference(Set.of(closed)))
   @should_be_closed = closed
-  @switcher.go_by(layout.routing_of(@switcher.layout, closed))
+  @switcher.go_by(layout.routing_for_answer(@switcher.layout, closed))
 }
 
 // Opens the relays that aren't wanted, or all of them if the connections aren't known.
@@ -191,7 +191,7 @@ fn ReadbackSwitcher.break_paths(edit self, wanted: Routing) {
 
 // Moves the relays from where the last answer had them. If any had to move, it asks again.
 fn ReadbackSwitcher.move_and_check(edit self, target: Routing, wants_nothing: Bool) {
-  proved require layout.has_relays_of(@switcher.layout, target)
+  proved require layout.covers(@switcher.layout, target)
 
   spec was = old @switcher.current
 
@@ -370,7 +370,7 @@ fn give_up(reason: Str) -> never {
 
 // Takes the matrix's word for what's connected.
 fn Switcher.go_by(edit self, take found: Routing?) {
-  proved require if found is some(routing) { layout.has_relays_of(@layout, routing) }
+  proved require if found is some(routing) { layout.covers(@layout, routing) }
 
   // The history starts again, as if a plan had just left those relays closed.
   if found is some(routing) {

@@ -49,7 +49,7 @@ pub unique type Switcher {
 }
   // It's never wrong about which relays are closed, whatever was closed before those steps.
   claim if @current is some(routing) { has_settled_at(@taken, routing) }
-  claim if @current is some(routing) { layout.has_relays_of(@layout, routing) }
+  claim if @current is some(routing) { layout.covers(@layout, routing) }
   claim every method { identical(@layout, old @layout) }
 
   // No other call moves a count, and that includes any that's added later.
@@ -97,7 +97,7 @@ pub fn Switcher.connections(self) -> List<Connection>? {
 pub fn Switcher.plan(self, wanted: [Connection]) -> List<Step> fails Refusal {
   claim succeeds == @layout.allows(wanted)
 
-  plan.plan(@current, layout.route(@layout, wanted))
+  plan.plan(@current, layout.routing_for_request(@layout, wanted))
 }
 
 // Makes these connections and no others, and returns once they've settled. A Refusal changes
@@ -117,12 +117,12 @@ pub fn Switcher.switch_to(edit self, wanted: [Connection])
   claim if (old self).has_just(wanted) { Device.send never called }
   claim before Switcher.move_to(_, _, has_just_answered) { not has_just_answered }
 
-  @move_to(layout.route(@layout, wanted))
+  @move_to(layout.routing_for_request(@layout, wanted))
 }
 
 // If the matrix has just answered a question, nothing can be left on the link.
 fn Switcher.move_to(edit self, take wanted: Routing, has_just_answered: Bool = false) {
-  proved require layout.has_relays_of(@layout, wanted)
+  proved require layout.covers(@layout, wanted)
   claim before Switcher.carry_out(_, given) { given == plan.plan(old @current, old wanted) }
   claim if succeeds { Switcher.carry_out returned _ }
   claim identical(@current, if succeeds { some(old wanted) } else { none })

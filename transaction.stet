@@ -41,7 +41,7 @@ pub fn Switcher.begin(edit self, wanted: [Connection]) -> Transaction
     fails Refusal and Switcher.carry_out never called and identical(@current, old @current)
   }
 
-  target = layout.route(@layout, wanted)
+  target = layout.routing_for_request(@layout, wanted)
 
   // If it isn't known what's connected, everything opens, and there's nothing to go back to.
   before = @connections() else []
@@ -109,7 +109,7 @@ pub fn ReadbackSwitcher.begin(edit self, wanted: [Connection]) -> Transaction
     fails Refusal and Readback.ask never called and Device.send never called
   }
 
-  target = layout.route(@switcher.layout, wanted)
+  target = layout.routing_for_request(@switcher.layout, wanted)
   closed = @ask_or_open_all(wants_nothing: wanted.is_empty())
   @start_from(closed)
   before = @connections() else []
