@@ -35,7 +35,9 @@ pub fn Switcher.connect(edit self, connections: [Connection])
 
   // It refuses just the lists that it has to, and then does nothing.
   claim if was.can_connect(connections) {
-    succeeds or @current is none and (Switcher.carry_out failed _ or WearFile.check_lock failed _)
+    succeeds
+      or @current is none
+        and (Switcher.carry_out failed _ or LockedFolder.fail_unless_lock_was_always_kept failed _)
   } else {
     (fails Refusal or fails ConnectionsUnknown)
       and Device.send never called
@@ -46,7 +48,7 @@ pub fn Switcher.connect(edit self, connections: [Connection])
   if @current is some(routing) {
     @move_to(layout.routing_for_relays(@layout, routing.relays() + given))
   } else if connections.is_empty() {
-    @wear_file.check_lock()
+    @folder.fail_unless_lock_was_always_kept()
   } else {
     fail ConnectionsUnknown {}
   }

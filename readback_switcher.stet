@@ -41,12 +41,12 @@ pub unique type ReadbackSwitcher {
 
   // Once the lock has been found lost, that's never forgotten, and no relay closes.
   claim every method {
-    (old @switcher.wear_file).has_kept_lock() or not @switcher.wear_file.has_kept_lock()
+    (old @switcher.folder).has_kept_lock() or not @switcher.folder.has_kept_lock()
   }
 
   claim every method {
     before Device.send(command) {
-      command is not :close(_) or (old @switcher.wear_file).has_kept_lock()
+      command is not :close(_) or (old @switcher.folder).has_kept_lock()
     }
   }
 
@@ -79,7 +79,8 @@ pub fn ReadbackSwitcher.take_reading(edit self) -> List<Relay>
 
   claim if succeeds and @switcher.current is some(routing) { has_said_just(routing) }
   claim if fails { @has_forgotten() }
-  claim @switcher.wear_file.has_only_looked(old @switcher.wear_file)
+  claim identical(@switcher.wear_file, old @switcher.wear_file)
+  claim @switcher.folder.has_only_looked(old @switcher.folder)
 
   closed = @ask()
   @start_from(closed)
@@ -266,7 +267,7 @@ fn ReadbackSwitcher.check(edit self, expected: [Relay], just_closed: [Relay], wa
   // more than a save that fails, which the next write makes up for.
   for relay in just_closed {
     if not closed.has(relay) {
-      as_cleanup(() => @switcher.wear_file.retract_closure(relay)) catch _ {}
+      as_cleanup(() => @switcher.wear_file.retract_closure(edit @switcher.folder, relay)) catch _ {}
     }
   }
 
@@ -274,7 +275,7 @@ fn ReadbackSwitcher.check(edit self, expected: [Relay], just_closed: [Relay], wa
   wrongly_open = expected.filter(relay => not closed.has(relay))
   if wrongly_closed.is_empty() and wrongly_open.is_empty() {
     // The lock may have been lost during the question.
-    return @switcher.wear_file.check_lock()
+    return @switcher.folder.fail_unless_lock_was_always_kept()
   }
 
   fail WrongRelays {
@@ -327,14 +328,14 @@ fn ReadbackSwitcher.forget(edit self) {
 // Waits out what a killed script or a failed call may have left: a command on the link, or a
 // question whose answer is still to come.
 fn ReadbackSwitcher.come_to_rest(edit self) {
-  @switcher.check_for_another_script()
+  @switcher.folder.fail_if_lock_is_replaced()
   Readback.end_line()
   wait(max(@switcher.layout.command_time + @switcher.layout.settle_time, @answer_time))
 }
 
 fn ReadbackSwitcher.get_answer(edit self) -> List<Relay> {
   // Another script may have taken over during any wait, and the answers would then be its own.
-  @switcher.check_for_another_script()
+  @switcher.folder.fail_if_lock_is_replaced()
   match tasks.limit_waits(@answer_time + listen_time, () => Readback.discard_input()) {
     :done => {}
     :failed(error) => fail error
@@ -347,7 +348,7 @@ fn ReadbackSwitcher.get_answer(edit self) -> List<Relay> {
     :timed_out | :canceled | :malformed => give_up("none came within {@answer_time}")
   }
 
-  @switcher.check_for_another_script()
+  @switcher.folder.fail_if_lock_is_replaced()
   closed
 }
 
@@ -392,8 +393,7 @@ spec fn ReadbackSwitcher.has_forgotten(self) -> Bool {
 
 // Nothing has changed, unless the lock has been found lost.
 spec fn Switcher.has_only_looked(self, was: Switcher) -> Bool {
-  identical(self, Switcher { ..was, wear_file: @wear_file })
-    and @wear_file.has_only_looked(was.wear_file)
+  identical(self, Switcher { ..was, folder: @folder }) and @folder.has_only_looked(was.folder)
 }
 
 spec fn ReadbackSwitcher.rest_time(self) -> Duration {
@@ -431,4 +431,4 @@ spec fn counts_each_real_close(was: WearFile, now: WearFile) -> Bool {
   }
 }
 
-spec fn retractions(relay: Relay) -> Int { WearFile.retract_closure(_, relay).calls.size }
+spec fn retractions(relay: Relay) -> Int { WearFile.retract_closure(_, _, relay).calls.size }

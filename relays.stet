@@ -11,6 +11,7 @@ import tasks
 import ./history { can_follow, has_settled_at }
 import ./journal
 import ./layout
+import ./locked_folder { LockedFolder }
 import ./plan
 import ./routing { Routing }
 import ./wear_file { WearFile }
@@ -25,7 +26,7 @@ pub type Relay = routing.Relay
 pub type Command = plan.Command
 pub type Step = plan.Step
 pub type DamagedWearFile = journal.DamagedWearFile
-pub type InUse = wear_file.InUse
+pub type InUse = locked_folder.InUse
 
 // The task was canceled, or ran out of time, while it waited for the link, the relays or a save.
 pub data Interrupted {}
@@ -40,6 +41,7 @@ claim never uses Device except [Switcher.carry_out]
 // Drives one matrix. Use it with the same provider of `Device` for as long as it lives.
 pub unique type Switcher {
   pub readonly layout: Layout,
+  folder: LockedFolder,
   wear_file: WearFile,
   current: Routing? = none,  // This is none while it isn't known which relays are closed.
 
@@ -58,12 +60,10 @@ pub unique type Switcher {
   }
 
   // Once the lock has been found lost, that's never forgotten, and no relay closes.
-  claim every method {
-    (old @wear_file).has_kept_lock() or not @wear_file.has_kept_lock()
-  }
+  claim every method { (old @folder).has_kept_lock() or not @folder.has_kept_lock() }
 
   claim every method {
-    before Device.send(command) { command is not :close(_) or (old @wear_file).has_kept_lock() }
+    before Device.send(command) { command is not :close(_) or (old @folder).has_kept_lock() }
   }
 
 // Reads the counts in the matrix's own folder, and keeps other scripts out until the Switcher is
@@ -74,13 +74,15 @@ pub fn Switcher.open(take layout: Layout, take wear_folder: grants.Writable) -> 
     identical(result.layout, old layout) and result.current is none
   }
 
+  claim before wear_file.open(_) { Disk.lock returned :done }
   claim if succeeds {
     any wear_file.open(_) returned opened {
       every relay: Relay { result.wear_file.tally(relay) == opened.tally(relay) }
     }
   }
 
-  Switcher { layout, wear_file: wear_file.open(wear_folder) }
+  folder = locked_folder.open(wear_folder)
+  Switcher { layout, wear_file: wear_file.open(folder), folder }
 }
 
 // Lists the connections by column. It returns none before the first switch and after one that
@@ -198,24 +200,24 @@ fn Switcher.carry_out(edit self, steps: [Step], has_just_answered: Bool) {
   claim succeeds
     or not all_went_well()
     or WearFile.save failed _
-    or WearFile.check_lock failed _
-    or WearFile.look_for_lock failed _
+    or LockedFolder.fail_unless_lock_was_always_kept failed _
+    or LockedFolder.fail_unless_lock_is_in_place failed _
   claim if succeeds { WearFile.save never failed }
 
   // No relay closes, and no switch succeeds, once the lock is found to be lost.
   claim before Device.send(command) { command is not :close(_) or has_lock() }
   claim if succeeds { has_lock() }
-  claim if succeeds { @wear_file.has_kept_lock() }
+  claim if succeeds { @folder.has_kept_lock() }
 
   // The counts are right even if the call fails.
   claim counts_each_close(old @wear_file, @wear_file)
 
   earlier = replace(edit @taken, proof_only([]))
 
-  @check_for_another_script()
+  @folder.fail_if_lock_is_replaced()
   for step in steps {
     invariant counts_each_close(old @wear_file, @wear_file)
-    invariant (old @wear_file).has_kept_lock() or not @wear_file.has_kept_lock()
+    invariant (old @folder).has_kept_lock() or not @folder.has_kept_lock()
 
     match step {
       :send(command) => @send(command, has_just_answered)
@@ -223,7 +225,7 @@ fn Switcher.carry_out(edit self, steps: [Step], has_just_answered: Bool) {
     }
   }
 
-  @wear_file.check_lock()
+  @folder.fail_unless_lock_was_always_kept()
   @taken = proof_only(earlier + steps)
 }
 
@@ -250,7 +252,7 @@ fn Switcher.wait_for_link(edit self) {
   wait(@layout.command_time)
 
   // Another script may have taken over during the wait.
-  @check_for_another_script()
+  @folder.fail_if_lock_is_replaced()
 }
 
 fn Switcher.settle(self) {
@@ -263,27 +265,17 @@ fn wait(time: Duration) {
   if Timer.sleep(time) is not :woke { fail Interrupted {} }
 }
 
-// Relays still open whatever is wrong with the folder, unless they may be another script's now.
-fn Switcher.check_for_another_script(edit self) {
-  @wear_file.look_for_lock() catch e {
-    if e.reason is :changed { fail e }
-  }
-}
-
 // The device and the disk can't change in one step. So the closure is saved as unconfirmed first,
 // and stays that way if the write fails or the script dies.
 fn Switcher.close(edit self, relay: Relay) {
-  claim before Device.send(_) { WearFile.expect_closure(_, relay) returned _ }
+  claim before Device.send(_) { WearFile.expect_closure(_, _, relay) returned _ }
 
   {
-    @wear_file.expect_closure(relay)
+    @wear_file.expect_closure(edit @folder, relay)
     Device.send(:close(relay))
-    as_cleanup(() => @wear_file.confirm_closure(relay))
+    as_cleanup(() => @wear_file.confirm_closure(edit @folder, relay))
   } catch io.Error(e) {
-    // A deadline that falls during a save makes it `:busy`, but so can the disk.
-    if e.reason is :canceled or e.reason is :busy and @wear_file.is_stopped() {
-      fail Interrupted {}
-    }
+    if @folder.was_save_stopped(e) { fail Interrupted {} }
 
     fail e
   }
@@ -304,7 +296,8 @@ spec fn is_needed(command: Command, current: Routing?, wanted: Routing) -> Bool 
 }
 
 spec fn has_lock() -> Bool {
-  last WearFile.check_lock returned _ and last WearFile.look_for_lock returned _
+  last LockedFolder.fail_unless_lock_was_always_kept returned _
+    and last LockedFolder.fail_unless_lock_is_in_place returned _
 }
 
 spec fn steps_taken() -> Int { Device.send.calls.size + Switcher.settle.calls.size }

@@ -70,7 +70,7 @@ pub fn Switcher.record_replacement(edit self, connection: Connection) fails Refu
       }
   }
 
-  @wear_file.reset(@layout.relay(connection))
+  @wear_file.reset(edit @folder, @layout.relay(connection))
 }
 
 fn Switcher.wear_at(self, relay: Relay) -> Wear {

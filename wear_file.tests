@@ -5,9 +5,19 @@ const relay = Relay { row: 1, column: 2 }
 
 with Fs, Disk, FileInfo, FileControl = FakeDisk.new()
 
-fn reopen() -> WearFile { open(grants.writable("wear")) }
+// What one run of a script holds.
+type Run { folder: LockedFolder, file: WearFile }
 
-fn WearFile.count_closures(edit self, times: Int) {
+fn reopen() -> Run {
+  folder = locked_folder.open(grants.writable("wear"))
+  Run { file: open(folder), folder }
+}
+
+fn Run.expect_closure(edit self, closing: Relay) { @file.expect_closure(edit @folder, closing) }
+
+fn Run.confirm_closure(edit self, closed: Relay) { @file.confirm_closure(edit @folder, closed) }
+
+fn Run.count_closures(edit self, times: Int) {
   for _ in 0..times {
     @expect_closure(relay)
     @confirm_closure(relay)
@@ -20,18 +30,18 @@ fn closures_in_one_run(times: Int) {
 }
 
 test "counts add up over restarts, and a restart adds nothing" {
-  expect reopen().tally(relay) == Tally {}
+  expect reopen().file.tally(relay) == Tally {}
   closures_in_one_run(3)
   closures_in_one_run(0)
   closures_in_one_run(2)
   Disk.restart(0)
-  expect reopen().tally(relay) == Tally { closures: 5 }
+  expect reopen().file.tally(relay) == Tally { closures: 5 }
 }
 
 test "the file stays small, and keeps its counts" {
   closures_in_one_run(1100)
   expect Fs.files["wear/wear.txt"].count(byte => byte == '\n') < 300
-  expect reopen().tally(relay) == Tally { closures: 1100 }
+  expect reopen().file.tally(relay) == Tally { closures: 1100 }
 }
 
 test "a file that nothing else has touched is appended to" {
@@ -42,9 +52,9 @@ test "a file that nothing else has touched is appended to" {
 test "a second script is kept out until the first is done" {
   var first = reopen()
   first.count_closures(1)
-  expect reopen() fails InUse {}
+  expect reopen() fails locked_folder.InUse {}
   _ = take first
-  expect reopen().tally(relay).closures == 1
+  expect reopen().file.tally(relay).closures == 1
 }
 
 test "a damaged file is refused, and left as it is" {
@@ -63,16 +73,16 @@ test "nothing is appended to a torn record" {
   closures_in_one_run(1)
   Fs.write_file("wear/wear.txt", concat([Fs.files["wear/wear.txt"], "1 2 1"]))
   closures_in_one_run(2)
-  expect reopen().tally(relay) == Tally { closures: 3 }
+  expect reopen().file.tally(relay) == Tally { closures: 3 }
 }
 
 test "a closure that can't be expected leaves no trace" {
   var wear = reopen()
   wear.count_closures(each(0, 1))
-  before = wear.tally(relay)
+  before = wear.file.tally(relay)
   Fs.failing_syncs = each(1, 2)
   expect wear.expect_closure(relay) fails io.Error { .. }
-  expect wear.tally(relay) == before
+  expect wear.file.tally(relay) == before
 }
 
 test "a closure that can't be saved is saved by the next write" {
@@ -83,7 +93,7 @@ test "a closure that can't be saved is saved by the next write" {
   wear.expect_closure(Relay { row: 9, column: 9 })
   _ = take wear
   Disk.restart(0)
-  expect reopen().tally(relay) == Tally { closures: 1 }
+  expect reopen().file.tally(relay) == Tally { closures: 1 }
 }
 
 test "a power cut at any point keeps what was confirmed" {
@@ -99,7 +109,7 @@ test "a power cut at any point keeps what was confirmed" {
 
   _ = take wear
   Disk.restart(each(0..6))
-  tally = reopen().tally(relay)
+  tally = reopen().file.tally(relay)
   expect confirmed <= tally.closures <= expected
   expect expected <= tally.closures + tally.unconfirmed and tally.unconfirmed <= 1
 }
@@ -113,7 +123,7 @@ test "a power cut that garbles an append doesn't keep the next script out" {
     expect wear.expect_closure(relay) fails io.Error { .. }
     _ = take wear
     Disk.restart(seed)
-    expect reopen().tally(relay).closures == seed + 1
+    expect reopen().file.tally(relay).closures == seed + 1
   }
 }
 
@@ -136,7 +146,7 @@ test "counts of any size survive snapshots and restarts, on a large matrix" {
     closures_in_one_run(times)
     Disk.restart(0)
     expected[relay].closures += times
-    expect reopen().tallies == expected
+    expect reopen().file.tallies == expected
   }
 }
 
@@ -147,7 +157,7 @@ test "a run changes no count but those of the relays that it closes" (saved: Map
 
   closures_in_one_run(2)
   expected[relay].closures += 2
-  expect reopen().tallies == expected
+  expect reopen().file.tallies == expected
 }
 
 type Change = remove | move_away | swap_for(Contents) | overwrite_with(Contents)
@@ -188,6 +198,6 @@ test "whatever has been done to the file, a save leaves every count in it" (chan
   for (change, row) in changes {
     if change is some(made) { made.make(older) }
     wear.expect_closure(Relay { row, column: 1 })
-    expect journal.replay(journal.parse(io.read("wear/wear.txt"))) == wear.tallies
+    expect journal.replay(journal.parse(io.read("wear/wear.txt"))) == wear.file.tallies
   }
 }
