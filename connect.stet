@@ -252,7 +252,7 @@ fn ReadbackSwitcher.move_just(
 
   claim if fails { @has_forgotten() }
   claim counts_each_real_close(old @switcher.wear_file, @switcher.wear_file)
-  claim before ReadbackSwitcher.check(_, _, just_closed, _) { just_closed == closing }
+  claim before ReadbackSwitcher.check(_, _, just_closed) { just_closed == closing }
 
   expected = Set.of(closed).difference(Set.of(opening)).keys() + closing
   steps = plan.open_then_close(opening, closing)
@@ -271,7 +271,7 @@ fn ReadbackSwitcher.move_just(
     if settles_first { @switcher.settle() }
     @switcher.carry_out(steps, has_just_answered: true)
     if settles_first or not steps.is_empty() { @releasing = Set() }
-    if not steps.is_empty() { @check(expected, closing, wants_nothing: false) }
+    if not steps.is_empty() { @check(expected, closing) }
   } catch e {
     @forget()
     fail e
@@ -289,10 +289,6 @@ spec fn Switcher.can_connect(self, connections: [Connection]) -> Bool {
         if @has(a) and @layout.asks_for(connections, b) and a.column == b.column { a == b }
       }
     }
-}
-
-spec fn is_first_answer(first: [Relay]) -> Bool {
-  Device.send never called and last Readback.ask returned :closed(relays) and relays == first
 }
 
 spec fn ReadbackSwitcher.goes_by_the_last_answer(self) -> Bool {

@@ -145,6 +145,15 @@ pub fn Layout.connection(self, relay: Relay) -> Connection {
   Connection { row: @rows[relay.row - 1], column: @columns[relay.column - 1] }
 }
 
+// Lists a routing's connections by column.
+pub fn connections_in(layout: Layout, routing: Routing) -> List<Connection> {
+  proved require covers(layout, routing)
+  claim layout.allows(result)
+  claim every relay: Relay { layout.asks_for(result, relay) == routing.has(relay) }
+
+  routing.relays().sorted_by(relay => relay.column).map(relay => layout.connection(relay))
+}
+
 // Lists each connection's relay once, and allows several rows on a column.
 pub fn relays_for_request(layout: Layout, connections: [Connection]) -> List<Relay> fails Refusal {
   claim succeeds == layout.has_all_names_of(connections)

@@ -28,6 +28,7 @@ pub unique type ReadbackSwitcher {
 
   // This is false after a restart or a failure, when a relay may be moving or an answer on its way.
   is_at_rest: Bool = false,
+  has_last_question_failed: Bool = false,
 
   // What the next answer should list. A relay that's missing from it may have opened just then, so
   // it's taken to be releasing until the next wait to settle, even if that's in a later call.
@@ -131,15 +132,13 @@ pub fn ReadbackSwitcher.switch_to(edit self, wanted: [Connection])
   }
 
   target = layout.routing_for_request(@switcher.layout, wanted)
-  closed = @ask_or_open_all(wants_nothing: wanted.is_empty())
-  @start_from(closed)
-  @break_paths(target)
+  _ = @break_paths(target)
   prove has_asked_since_each_command()
   prove @switcher.current is some(kept) and has_said_just(kept) and kept.without(target).is_empty()
   prove every step in plan.plan(@switcher.current, target) { step is :settle | :send(:close(_)) }
   prove last Readback.ask returned :closed(relays)
     and every relay in relays { matrix.asks_for(wanted, relay) }
-  @move_and_check(target, wants_nothing: wanted.is_empty())
+  @move_and_check(target)
 }
 
 pub fn ReadbackSwitcher.wear(self) -> List<Wear> { @switcher.wear() }
@@ -169,37 +168,64 @@ fn ReadbackSwitcher.start_from(edit self, closed: [Relay]) {
   @switcher.go_by(layout.routing_for_answer(@switcher.layout, closed))
 }
 
-// Opens the relays that aren't wanted, or all of them if the connections aren't known.
-fn ReadbackSwitcher.break_paths(edit self, wanted: Routing) {
-  claim if succeeds {
-    @switcher.current is some(kept)
-      and (has_said_just(kept)
-        or Readback.ask never called
-          and old @switcher.current is some(was)
-          and every relay: Relay { was.has(relay) == kept.has(relay) })
-  }
+// The first half of a switch. It asks, and then opens the relays that aren't wanted, or all of them
+// if the answer calls for that. It returns the connections that it could have kept.
+fn ReadbackSwitcher.break_paths(edit self, wanted: Routing) -> Routing {
+  spec matrix = old @switcher.layout
 
   claim before Device.send(command) { command is not :close(_) }
+  claim before ReadbackSwitcher.start_from(_, first) { is_first_answer(first) }
   claim if succeeds {
-    every relay: Relay {
-      @switcher.has(relay) == ((old @switcher).has(relay) and wanted.has(relay))
-    }
+    layout.covers(matrix, result)
+      and any ReadbackSwitcher.start_from(_, first) returned _ {
+        every relay: Relay {
+          result.has(relay) == (matrix.can_keep(first) and first.has(relay))
+        }
+      }
   }
 
-  kept = (@switcher.current else Routing()).shared_with(wanted)
-  @move_and_check(kept, wants_nothing: wanted.is_empty())
+  claim if succeeds {
+    has_asked_since_each_command()
+      and @switcher.current is some(kept)
+      and has_said_just(kept)
+      and every relay: Relay { kept.has(relay) == (result.has(relay) and wanted.has(relay)) }
+  }
+
+  // Only a request for nothing goes on after a question has failed, and that opens everything.
+  claim before Device.send(command) {
+    ReadbackSwitcher.ask never failed or wanted.is_empty() and command is :open_all
+  }
+
+  claim not wanted.is_empty() or ReadbackSwitcher.ask never failed or Switcher.move_to called
+  claim if fails { @has_forgotten() }
+  claim counts_each_real_close(old @switcher.wear_file, @switcher.wear_file)
+
+  {
+    closed = @ask()
+    @start_from(closed)
+    found = @switcher.current else Routing()
+    @move_and_check(found.shared_with(wanted))
+    found
+  } catch e {
+    // A script that wants no connections gets its relays opened even if there's no answer. It has
+    // nothing to close, so all of its questions are asked here.
+    if wanted.is_empty() and @has_last_question_failed {
+      @switcher.move_to(Routing())
+      @forget()
+    }
+
+    fail e
+  }
 }
 
 // Moves the relays from where the last answer had them. If any had to move, it asks again.
-fn ReadbackSwitcher.move_and_check(edit self, target: Routing, wants_nothing: Bool) {
+fn ReadbackSwitcher.move_and_check(edit self, target: Routing) {
   proved require layout.covers(@switcher.layout, target)
 
   spec was = old @switcher.current
 
-  // Only a request for nothing sends a command after the question, and that opens everything.
   claim before Device.send(command) {
     is_needed(command, was, target) and Readback.ask never called
-      or wants_nothing and command is :open_all and ReadbackSwitcher.ask failed _
   }
 
   claim before Device.send(command) {
@@ -222,8 +248,12 @@ fn ReadbackSwitcher.move_and_check(edit self, target: Routing, wants_nothing: Bo
   }
 
   claim if fails { @has_forgotten() }
+  claim if not old @has_last_question_failed {
+    @has_last_question_failed == (ReadbackSwitcher.ask failed _)
+  }
+
   claim counts_each_real_close(old @switcher.wear_file, @switcher.wear_file)
-  claim before ReadbackSwitcher.check(_, _, just_closed, _) {
+  claim before ReadbackSwitcher.check(_, _, just_closed) {
     every relay: Relay {
       just_closed.has(relay) == is_needed(:close(relay), was, target)
     }
@@ -237,7 +267,7 @@ fn ReadbackSwitcher.move_and_check(edit self, target: Routing, wants_nothing: Bo
     @switcher.move_to(target, has_just_answered: true)
     if not is_there {
       @releasing = Set()
-      @check(target.relays(), closing, wants_nothing)
+      @check(target.relays(), closing)
     }
   } catch e {
     @forget()
@@ -245,7 +275,7 @@ fn ReadbackSwitcher.move_and_check(edit self, target: Routing, wants_nothing: Bo
   }
 }
 
-fn ReadbackSwitcher.check(edit self, expected: [Relay], just_closed: [Relay], wants_nothing: Bool) {
+fn ReadbackSwitcher.check(edit self, expected: [Relay], just_closed: [Relay]) {
   proved require just_closed.all_distinct(relay => relay)
 
   // A close is taken back once if the answer shows its relay open, and never otherwise.
@@ -254,13 +284,14 @@ fn ReadbackSwitcher.check(edit self, expected: [Relay], just_closed: [Relay], wa
   }
 
   claim counts_each_real_close(old @switcher.wear_file, @switcher.wear_file)
-  claim if succeeds { has_listed_just(expected) and Device.send never called }
-  claim if succeeds { identical(@switcher.current, old @switcher.current) }
-  claim before Device.send(command) {
-    wants_nothing and command is :open_all and ReadbackSwitcher.ask failed _
+  claim if succeeds {
+    has_listed_just(expected) and identical(@switcher.current, old @switcher.current)
   }
 
-  @should_be_closed = @ask_or_open_all(wants_nothing)
+  claim @has_last_question_failed == (ReadbackSwitcher.ask failed _)
+  claim never uses Device
+
+  @should_be_closed = @ask()
   closed = Set.of(@should_be_closed)
 
   // Each close was counted as it was sent, in case this answer never came. The wrong relays matter
@@ -284,22 +315,6 @@ fn ReadbackSwitcher.check(edit self, expected: [Relay], just_closed: [Relay], wa
   }
 }
 
-// A script that wants no connections gets its relays opened even if there's no answer.
-fn ReadbackSwitcher.ask_or_open_all(edit self, wants_nothing: Bool) -> List<Relay> {
-  claim if succeeds { @switcher.has_only_looked(old @switcher) }
-  claim counts_each_close(old @switcher.wear_file, @switcher.wear_file)
-  claim if wants_nothing and fails { Switcher.move_to called }
-
-  @ask() catch e {
-    if wants_nothing {
-      @switcher.move_to(Routing())
-      @forget()
-    }
-
-    fail e
-  }
-}
-
 fn ReadbackSwitcher.ask(edit self) -> List<Relay> {
   claim before Readback.ask() { Readback.discard_input returned :done }
   claim if succeeds {
@@ -309,12 +324,15 @@ fn ReadbackSwitcher.ask(edit self) -> List<Relay> {
   claim Readback.ask.calls.size <= 1
   claim if succeeds { @switcher.has_only_looked(old @switcher) }
   claim if fails { @has_forgotten() }
+  claim @has_last_question_failed == fails
 
+  @has_last_question_failed = false
   {
     if not @is_at_rest { @come_to_rest() }
     @is_at_rest = true
     @get_answer()
   } catch e {
+    @has_last_question_failed = true
     @forget()
     fail e
   }
@@ -398,6 +416,10 @@ spec fn Switcher.has_only_looked(self, was: Switcher) -> Bool {
 
 spec fn ReadbackSwitcher.rest_time(self) -> Duration {
   max(@switcher.layout.command_time + @switcher.layout.settle_time, @answer_time)
+}
+
+spec fn is_first_answer(first: [Relay]) -> Bool {
+  Device.send never called and last Readback.ask returned :closed(relays) and relays == first
 }
 
 spec fn has_said_just(routing: Routing) -> Bool {

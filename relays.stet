@@ -91,8 +91,7 @@ pub fn Switcher.connections(self) -> List<Connection>? {
   claim (result is none) == (@current is none)
   claim if result is some(listed) { @has_just(listed) and @layout.allows(listed) }
 
-  relays = (try @current).relays().sorted_by(relay => relay.column)
-  relays.map(relay => @layout.connection(relay))
+  layout.connections_in(@layout, try @current)
 }
 
 // Returns what `switch_to` would do, and does none of it.

@@ -91,10 +91,7 @@ pub fn ReadbackSwitcher.begin(edit self, wanted: [Connection]) -> Transaction
 
   // The transaction remembers both ways out, and the way back is the answer before any command.
   claim if succeeds { result.wanted == wanted }
-  claim before ReadbackSwitcher.start_from(_, first) {
-    Device.send never called and last Readback.ask returned :closed(relays) and relays == first
-  }
-
+  claim before ReadbackSwitcher.start_from(_, first) { is_first_answer(first) }
   claim if succeeds {
     any ReadbackSwitcher.start_from(_, first) returned _ {
       every relay: Relay {
@@ -110,10 +107,8 @@ pub fn ReadbackSwitcher.begin(edit self, wanted: [Connection]) -> Transaction
   }
 
   target = layout.routing_for_request(@switcher.layout, wanted)
-  closed = @ask_or_open_all(wants_nothing: wanted.is_empty())
-  @start_from(closed)
-  before = @connections() else []
-  @break_paths(target)
+  found = @break_paths(target)
+  before = layout.connections_in(@switcher.layout, found)
   Transaction { before, wanted }
 }
 
