@@ -23,7 +23,6 @@ pub fn Switcher.connect(edit self, connections: [Connection])
     command is :close(relay) and was.layout.asks_for(connections, relay) and not was.has(relay)
   }
 
-  claim before Switcher.move_to(_, _, has_just_answered) { not has_just_answered }
   claim if succeeds {
     every relay: Relay {
       @has(relay) == (was.has(relay) or @layout.asks_for(connections, relay))
@@ -149,17 +148,15 @@ pub fn ReadbackSwitcher.connect(edit self, connections: [Connection])
   given = layout.routing_for_request(@switcher.layout, connections).relays()
   closed = @ask()
   @start_from(closed)
-  if not given.is_empty() {
-    _ = layout.routing_for_relays(@switcher.layout, closed + given)
-  }
-
-  closing = Set.of(given).difference(Set.of(closed)).keys()
-  settles_first = not closing.is_empty() and not @releasing.is_empty()
+  all = closed + given
+  if not given.is_empty() { _ = layout.routing_for_relays(@switcher.layout, all) }
+  closing = Move.close_the_rest(closed, all)
   prove every relay: Relay {
-    closing.has(relay) == (not closed.has(relay) and matrix.asks_for(connections, relay))
+    closing.expected.has(relay) == (closed.has(relay) or matrix.asks_for(connections, relay))
   }
 
-  @move_just(closed, opening: [], closing: closing, settles_first: settles_first)
+  @move_and_check(closing)
+  prove has_listed_just(closing.expected)
 }
 
 // Asks the matrix, and opens those of these connections that are in its answer. They may have
@@ -201,85 +198,9 @@ pub fn ReadbackSwitcher.disconnect(edit self, connections: [Connection])
   given = layout.relays_for_request(@switcher.layout, connections)
   closed = @ask()
   @start_from(closed)
-  opening = Set.of(given).intersection(Set.of(closed)).keys()
-
-  // A relay that was unexpectedly found open needs no command, but it may still conduct.
-  settles_first = opening.is_empty() and given.any(relay => @releasing.has(relay))
-  prove every relay: Relay {
-    opening.has(relay) == (closed.has(relay) and matrix.asks_for(connections, relay))
-  }
-
-  @move_just(closed, opening, closing: [], settles_first: settles_first)
-}
-
-// Moves these relays from where an answer had them, and asks again if there were any. A switch
-// would open everything if that answer wasn't a set of connections, and this leaves the others
-// alone.
-fn ReadbackSwitcher.move_just(
-  edit self,
-  closed: [Relay],
-  opening: [Relay],
-  closing: [Relay],
-  settles_first: Bool,
-) {
-  // Nothing closes onto a column that's taken, or that another of these takes.
-  proved require closing.all_distinct(relay => relay.column)
-  proved require every relay in closing {
-    every other in closed { other.column != relay.column }
-  }
-
-  claim before Device.send(command) {
-    Readback.ask never called
-      and (command is :open(a) and opening.has(a) or command is :close(b) and closing.has(b))
-  }
-
-  claim if succeeds {
-    has_settled_since_each_command() and has_asked_since_each_command()
-  }
-
-  claim before Readback.ask() { has_settled_since_each_command() }
-
-  spec moves_nothing = opening.is_empty() and closing.is_empty()
-
-  claim if moves_nothing { Readback.ask never called }
-  claim if succeeds and moves_nothing { @switcher.goes_by(closed) }
-  claim if succeeds and not moves_nothing { @goes_by_the_last_answer() }
-  claim if succeeds and not moves_nothing {
-    last Readback.ask returned :closed(relays) and every relay: Relay {
-      relays.has(relay) == (closed.has(relay) and not opening.has(relay) or closing.has(relay))
-    }
-  }
-
-  claim if fails { @has_forgotten() }
-  claim counts_each_real_close(old @switcher.wear_file, @switcher.wear_file)
-  claim before ReadbackSwitcher.check(_, _, just_closed) { just_closed == closing }
-
-  expected = Set.of(closed).difference(Set.of(opening)).keys() + closing
-  steps = plan.open_then_close(opening, closing)
-  prove steps.is_empty() == moves_nothing
-  prove every relay: Relay {
-    expected.has(relay) == (closed.has(relay) and not opening.has(relay) or closing.has(relay))
-  }
-
-  @should_be_closed = expected
-  @switcher.current = none
-
-  // The history starts again, as if those relays had just been closed.
-  proof history.a_dead_column_can_close(closed, opening, closing)
-  @switcher.taken = proof_only(history.leading_to(closed))
-  {
-    if settles_first { @switcher.settle() }
-    @switcher.carry_out(steps, has_just_answered: true)
-    if settles_first or not steps.is_empty() { @releasing = Set() }
-    if not steps.is_empty() { @check(expected, closing) }
-  } catch e {
-    @forget()
-    fail e
-  }
-
-  @switcher.go_by(layout.routing_for_answer(@switcher.layout, expected))
-  prove @switcher.goes_by(expected)
-  prove moves_nothing or has_listed_just(expected)
+  opening = Move.open(closed, given)
+  @move_and_check(opening)
+  prove has_listed_just(opening.expected)
 }
 
 spec fn Switcher.can_connect(self, connections: [Connection]) -> Bool {
@@ -293,14 +214,4 @@ spec fn Switcher.can_connect(self, connections: [Connection]) -> Bool {
 
 spec fn ReadbackSwitcher.goes_by_the_last_answer(self) -> Bool {
   last Readback.ask returned :closed(relays) and @switcher.goes_by(relays)
-}
-
-// The connections are these relays, or unknown if they have two rows on a column or one is outside
-// the layout.
-spec fn Switcher.goes_by(self, closed: [Relay]) -> Bool {
-  if @current is some(routing) {
-    every relay: Relay { routing.has(relay) == closed.has(relay) }
-  } else {
-    not @layout.can_keep(closed)
-  }
 }

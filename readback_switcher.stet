@@ -51,6 +51,11 @@ pub unique type ReadbackSwitcher {
     }
   }
 
+  // Each move starts from the last answer.
+  claim every pub method {
+    before ReadbackSwitcher.move_and_check(_, move) { has_listed_just(move.from) }
+  }
+
   // An old answer has had time to come, and relays to settle, before the input is thrown away.
   claim every pub method {
     before Readback.discard_input() { old @is_at_rest or has_waited((old self).rest_time()) }
@@ -114,7 +119,11 @@ pub fn ReadbackSwitcher.switch_to(edit self, wanted: [Connection])
   }
 
   claim before Device.send(command) {
-    if command is :close(relay) { matrix.asks_for(wanted, relay) }
+    if command is :close(relay) {
+      matrix.asks_for(wanted, relay)
+        and last Readback.ask returned :closed(relays)
+        and not relays.has(relay)
+    }
   }
 
   // It only succeeds if the last answer came after the last command, and is just what's wanted.
@@ -132,13 +141,10 @@ pub fn ReadbackSwitcher.switch_to(edit self, wanted: [Connection])
   }
 
   target = layout.routing_for_request(@switcher.layout, wanted)
-  _ = @break_paths(target)
-  prove has_asked_since_each_command()
-  prove @switcher.current is some(kept) and has_said_just(kept) and kept.without(target).is_empty()
-  prove every step in plan.plan(@switcher.current, target) { step is :settle | :send(:close(_)) }
-  prove last Readback.ask returned :closed(relays)
-    and every relay in relays { matrix.asks_for(wanted, relay) }
-  @move_and_check(target)
+  kept = @break_paths(target).shared_with(target)
+  prove has_said_just(kept)
+  @make_paths(kept, target)
+  prove has_said_just(target)
 }
 
 pub fn ReadbackSwitcher.wear(self) -> List<Wear> { @switcher.wear() }
@@ -163,9 +169,10 @@ fn ReadbackSwitcher.start_from(edit self, closed: [Relay]) {
     every relay: Relay { routing.has(relay) == closed.has(relay) }
   }
 
-  @releasing.add_all(Set.of(@should_be_closed).difference(Set.of(closed)))
+  listed = Set.of(closed)
+  @releasing.extend(@should_be_closed.filter(relay => not listed.has(relay)))
   @should_be_closed = closed
-  @switcher.go_by(layout.routing_for_answer(@switcher.layout, closed))
+  @switcher.go_by(closed)
 }
 
 // The first half of a switch. It asks, and then opens the relays that aren't wanted, or all of them
@@ -191,6 +198,17 @@ fn ReadbackSwitcher.break_paths(edit self, wanted: Routing) -> Routing {
       and every relay: Relay { kept.has(relay) == (result.has(relay) and wanted.has(relay)) }
   }
 
+  // It only opens what the answer calls for.
+  claim before Device.send(command) {
+    ReadbackSwitcher.ask failed _
+      or last Readback.ask returned :closed(relays)
+        and if matrix.can_keep(relays) {
+          command is :open(relay) and relays.has(relay) and not wanted.has(relay)
+        } else {
+          command is :open_all
+        }
+  }
+
   // Only a request for nothing goes on after a question has failed, and that opens everything.
   claim before Device.send(command) {
     ReadbackSwitcher.ask never failed or wanted.is_empty() and command is :open_all
@@ -203,9 +221,21 @@ fn ReadbackSwitcher.break_paths(edit self, wanted: Routing) -> Routing {
   {
     closed = @ask()
     @start_from(closed)
-    found = @switcher.current else Routing()
-    @move_and_check(found.shared_with(wanted))
-    found
+    found = @switcher.current
+    opening = match found {
+      some(routing) => Move.open(closed, routing.without(wanted))
+      none => Move.open_all(closed)
+    }
+
+    prove every relay: Relay {
+      opening.expected.has(relay)
+        == (matrix.can_keep(closed) and closed.has(relay) and wanted.has(relay))
+    }
+
+    prove matrix.can_keep(opening.expected)
+    @move_and_check(opening)
+    prove has_listed_just(opening.expected)
+    found else Routing()
   } catch e {
     // A script that wants no connections gets its relays opened even if there's no answer. It has
     // nothing to close, so all of its questions are asked here.
@@ -218,33 +248,60 @@ fn ReadbackSwitcher.break_paths(edit self, wanted: Routing) -> Routing {
   }
 }
 
-// Moves the relays from where the last answer had them. If any had to move, it asks again.
-fn ReadbackSwitcher.move_and_check(edit self, target: Routing) {
-  proved require layout.covers(@switcher.layout, target)
-
-  spec was = old @switcher.current
+// The second half of a switch. `kept` is what the last answer listed.
+fn ReadbackSwitcher.make_paths(edit self, kept: Routing, wanted: Routing) {
+  proved require layout.covers(@switcher.layout, wanted)
+  proved require every relay: Relay { not kept.has(relay) or wanted.has(relay) }
 
   claim before Device.send(command) {
-    is_needed(command, was, target) and Readback.ask never called
+    command is :close(relay)
+      and wanted.has(relay)
+      and not kept.has(relay)
+      and Readback.ask never called
   }
 
-  claim before Device.send(command) {
-    if command is :close(_) and was is some(routing) and routing.without(target).is_empty() {
-      every Device.send(earlier) returned _ { earlier is :close(_) }
+  claim before Device.send(_) {
+    every Device.send(earlier) returned _ { earlier is :close(_) }
+  }
+
+  claim if succeeds {
+    @switcher.current is some(made) and every relay: Relay { made.has(relay) == wanted.has(relay) }
+  }
+
+  claim if succeeds {
+    if every relay: Relay { kept.has(relay) == wanted.has(relay) } {
+      Device.send never called and Readback.ask never called
+    } else {
+      has_asked_since_each_command() and has_said_just(wanted)
     }
+  }
+
+  closing = Move.close_the_rest(kept.relays(), wanted.relays())
+  prove every relay: Relay { closing.expected.has(relay) == wanted.has(relay) }
+  prove closing.steps.is_empty() == every relay: Relay { kept.has(relay) == wanted.has(relay) }
+  prove @switcher.layout.can_keep(closing.expected)
+  @move_and_check(closing)
+}
+
+// Every command that goes by an answer is sent from here. If any relay had to move, it asks again.
+fn ReadbackSwitcher.move_and_check(edit self, move: Move) {
+  claim before Device.send(command) { move.steps.has(:send(command)) and Readback.ask never called }
+  claim before Device.send(_) {
+    every Device.send(earlier) returned _ { move.steps.has(:send(earlier)) }
   }
 
   claim before Device.send(command) {
     command is not :close(_) or (old @releasing).is_empty() or Switcher.settle returned _
   }
 
-  claim if succeeds { identical(@switcher.current, some(target)) }
+  claim before Readback.ask() { has_settled_since_each_command() }
+  claim if succeeds { ReadbackSwitcher.ask never failed }
+  claim if move.steps.is_empty() { Device.send never called and Readback.ask never called }
   claim if succeeds {
-    if was is some(routing) and every relay: Relay { routing.has(relay) == target.has(relay) } {
-      Device.send never called and Readback.ask never called
-    } else {
-      has_asked_since_each_command() and has_said_just(target)
-    }
+    has_settled_since_each_command()
+      and has_asked_since_each_command()
+      and (move.steps.is_empty() or has_listed_just(move.expected))
+      and @switcher.goes_by(move.expected)
   }
 
   claim if fails { @has_forgotten() }
@@ -253,22 +310,17 @@ fn ReadbackSwitcher.move_and_check(edit self, target: Routing) {
   }
 
   claim counts_each_real_close(old @switcher.wear_file, @switcher.wear_file)
-  claim before ReadbackSwitcher.check(_, _, just_closed) {
-    every relay: Relay {
-      just_closed.has(relay) == is_needed(:close(relay), was, target)
-    }
-  }
+  claim before ReadbackSwitcher.check(_, _, just_closed) { just_closed == move.closing }
 
-  is_there = plan.plan(@switcher.current, target).is_empty()
-  closing = target.without(@switcher.current else Routing())
-  @should_be_closed = target.relays()
+  has_steps = not move.steps.is_empty()
+  has_to_wait = move.has_to_wait_for(@releasing)
+  @should_be_closed = move.expected
   {
-    if not @releasing.is_empty() and not closing.is_empty() { @switcher.settle() }
-    @switcher.move_to(target, has_just_answered: true)
-    if not is_there {
-      @releasing = Set()
-      @check(target.relays(), closing)
-    }
+    if has_to_wait { @switcher.settle() }
+    @switcher.make_move(move)
+    prove counts_each_close(old @switcher.wear_file, @switcher.wear_file)
+    if has_to_wait or has_steps { @releasing = Set() }
+    if has_steps { @check(move.expected, move.closing) }
   } catch e {
     @forget()
     fail e
@@ -339,7 +391,7 @@ fn ReadbackSwitcher.ask(edit self) -> List<Relay> {
 }
 
 fn ReadbackSwitcher.forget(edit self) {
-  @switcher.current = none
+  @switcher.forget()
   @is_at_rest = false
 }
 
@@ -385,19 +437,6 @@ fn give_up(reason: Str) -> never {
   if tasks.is_canceled() { fail Interrupted {} }
 
   fail no_answer(reason)
-}
-
-// Takes the matrix's word for what's connected.
-fn Switcher.go_by(edit self, take found: Routing?) {
-  proved require if found is some(routing) { layout.covers(@layout, routing) }
-
-  // The history starts again, as if a plan had just left those relays closed.
-  if found is some(routing) {
-    proof history.a_plan_settles([], none, routing)
-    @taken = proof_only(plan.plan(none, routing))
-  }
-
-  @current = found
 }
 
 fn in_order(relays: [Relay]) -> List<Relay> {

@@ -12,6 +12,7 @@ import ./history { can_follow, has_settled_at }
 import ./journal
 import ./layout
 import ./locked_folder { LockedFolder }
+import ./move { Move }
 import ./plan
 import ./routing { Routing }
 import ./wear_file { WearFile }
@@ -116,13 +117,11 @@ pub fn Switcher.switch_to(edit self, wanted: [Connection])
   }
 
   claim if (old self).has_just(wanted) { Device.send never called }
-  claim before Switcher.move_to(_, _, has_just_answered) { not has_just_answered }
 
   @move_to(layout.routing_for_request(@layout, wanted))
 }
 
-// If the matrix has just answered a question, nothing can be left on the link.
-fn Switcher.move_to(edit self, take wanted: Routing, has_just_answered: Bool = false) {
+fn Switcher.move_to(edit self, take wanted: Routing) {
   proved require layout.covers(@layout, wanted)
   claim before Switcher.carry_out(_, given) { given == plan.plan(old @current, old wanted) }
   claim if succeeds { Switcher.carry_out returned _ }
@@ -140,16 +139,44 @@ fn Switcher.move_to(edit self, take wanted: Routing, has_just_answered: Bool = f
 
   // After a failure or a restart, whatever was left on the link has time to arrive first.
   claim before Device.send(_) {
-    has_just_answered or old @current is not none or has_waited(old @layout.command_time)
+    old @current is not none or has_waited(old @layout.command_time)
   }
 
   proof history.a_plan_can_follow(@taken, @current, wanted)
   proof history.a_plan_settles(@taken, @current, wanted)
   steps = plan.plan(@current, wanted)
-  @current = none
-  @carry_out(steps, has_just_answered)
+  @forget()
+  @carry_out(steps, has_just_answered: false)
   @current = wanted
 }
+
+// Carries out a move that was planned from an answer, and takes it to have worked.
+fn Switcher.make_move(edit self, move: Move) {
+  claim if succeeds { @goes_by(move.expected) and has_settled_since_each_command() }
+  claim counts_each_close(old @wear_file, @wear_file)
+
+  // The history starts again, as if the answer's relays had just been closed.
+  @forget()
+  @taken = proof_only(history.leading_to(move.from))
+  @carry_out(move.steps, has_just_answered: true)
+  @go_by(move.expected)
+}
+
+// Takes these relays to be the closed ones.
+fn Switcher.go_by(edit self, closed: [Relay]) {
+  claim @goes_by(closed) and (@current is not none) == @layout.can_keep(closed)
+
+  // The history starts again, as if a plan had just left them closed.
+  found = layout.routing_for_answer(@layout, closed)
+  if found is some(routing) {
+    proof history.a_plan_settles([], none, routing)
+    @taken = proof_only(plan.plan(none, routing))
+  }
+
+  @current = found
+}
+
+fn Switcher.forget(edit self) { @current = none }
 
 fn Switcher.carry_out(edit self, steps: [Step], has_just_answered: Bool) {
   // Any caller has to show that its steps join no sources, and has to forget what's connected.
@@ -277,6 +304,21 @@ fn Switcher.close(edit self, relay: Relay) {
     if @folder.was_save_stopped(e) { fail Interrupted {} }
 
     fail e
+  }
+}
+
+// Whether a relay is known to be closed.
+spec fn Switcher.has(self, relay: Relay) -> Bool {
+  @current is some(routing) and routing.has(relay)
+}
+
+// The connections are these relays, or unknown if they have two rows on a column or one is outside
+// the layout.
+spec fn Switcher.goes_by(self, closed: [Relay]) -> Bool {
+  if @current is some(routing) {
+    every relay: Relay { routing.has(relay) == closed.has(relay) }
+  } else {
+    not @layout.can_keep(closed)
   }
 }
 

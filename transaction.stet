@@ -22,7 +22,6 @@ pub fn Switcher.begin(edit self, wanted: [Connection]) -> Transaction
 
   claim before Device.send(command) { command is not :close(_) }
   claim if (old self).has_just(wanted) { Device.send never called }
-  claim before Switcher.move_to(_, _, has_just_answered) { not has_just_answered }
 
   // The transaction remembers both ways out.
   claim if succeeds {
@@ -132,9 +131,4 @@ pub fn ReadbackSwitcher.roll_back(edit self, take transaction: Transaction)
 
   Transaction { before, .. } = take transaction
   @switch_to(before)
-}
-
-// Whether a relay is known to be closed.
-spec fn Switcher.has(self, relay: Relay) -> Bool {
-  @current is some(routing) and routing.has(relay)
 }

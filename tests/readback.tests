@@ -88,6 +88,18 @@ test "a wrong answer stops the call, and the error names every wrong relay" {
   expect Device.commands == [:open(at(2, 2))] and switcher.connections() is none
 }
 
+test "a plan lists its opens in the order of the last switch, or of a later answer" {
+  Device.closed = Set.of([at(2, 2)])
+  var switcher = start_readback()
+  switcher.switch_to([path(1, 1), path(2, 2)])
+  expect switcher.plan([]) == [:send(:open(at(1, 1))), :send(:open(at(2, 2))), :settle]
+
+  // The matrix lists r2:c2 first, and a connect goes by its answer.
+  switcher.connect([path(3, 3), path(2, 2)])
+  expect switcher.plan([])[..3]
+    == [:send(:open(at(2, 2))), :send(:open(at(1, 1))), :send(:open(at(3, 3)))]
+}
+
 test "a call goes on as soon as an answer is in" {
   var switcher = start_readback()
   switcher.switch_to([path(1, 1)])
