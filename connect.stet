@@ -34,9 +34,7 @@ pub fn Switcher.connect(edit self, connections: [Connection])
 
   // It refuses just the lists that it has to, and then does nothing.
   claim if was.can_connect(connections) {
-    succeeds
-      or @current is none
-        and (Switcher.carry_out failed _ or LockedFolder.fail_unless_lock_was_always_kept failed _)
+    succeeds or @current is none and was_let_down()
   } else {
     (fails Refusal or fails ConnectionsUnknown)
       and Device.send never called
@@ -66,10 +64,6 @@ pub fn Switcher.disconnect(edit self, connections: [Connection])
       and (was.has(relay) or was.current is none)
   }
 
-  claim before Device.send(_) {
-    was.current is not none or has_waited(was.layout.command_time)
-  }
-
   claim if succeeds {
     every relay: Relay {
       @has(relay) == (was.has(relay) and not @layout.asks_for(connections, relay))
@@ -86,8 +80,7 @@ pub fn Switcher.disconnect(edit self, connections: [Connection])
   claim if succeeds { (@current is none) == (was.current is none) }
   claim if succeeds { has_settled_since_each_command() and has_lock() }
   claim if @layout.has_all_names_of(connections) {
-    succeeds
-      or @current is none and (Switcher.carry_out failed _ or Switcher.wait_for_link failed _)
+    succeeds or @current is none and was_let_down()
   } else {
     fails Refusal and Device.send never called and identical(@current, was.current)
   }
@@ -95,9 +88,7 @@ pub fn Switcher.disconnect(edit self, connections: [Connection])
   given = layout.relays_for_request(@layout, connections)
   if @current is some(routing) { return @move_to(routing.after_opening(given)) }
 
-  // A command may have been left on the link, as before `open_all`.
-  if not given.is_empty() { @wait_for_link() }
-  @carry_out(plan.open_blindly(given), has_just_answered: false)
+  @carry_out_blindly(plan.open_blindly(given))
 }
 
 // Asks the matrix, and makes these connections beside those in its answer. It's refused if two rows

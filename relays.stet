@@ -60,6 +60,13 @@ pub unique type Switcher {
     counts_each_close(old @wear_file, @wear_file)
   }
 
+  // After a failure or a restart, whatever was left on the link has time to arrive first.
+  claim every pub method {
+    before Device.send(_) {
+      old @current is not none or has_waited(old @layout.command_time)
+    }
+  }
+
   // Once the lock has been found lost, that's never forgotten, and no relay closes.
   claim every method { (old @folder).has_kept_lock() or not @folder.has_kept_lock() }
 
@@ -111,7 +118,7 @@ pub fn Switcher.switch_to(edit self, wanted: [Connection])
 
   // It refuses just the requests that it has to, and then does nothing.
   claim if @layout.allows(wanted) {
-    succeeds or Switcher.carry_out failed _
+    succeeds or was_let_down()
   } else {
     fails Refusal and Switcher.carry_out never called and identical(@current, old @current)
   }
@@ -124,7 +131,7 @@ pub fn Switcher.switch_to(edit self, wanted: [Connection])
 fn Switcher.move_to(edit self, take wanted: Routing) {
   proved require layout.covers(@layout, wanted)
   claim before Switcher.carry_out(_, given) { given == plan.plan(old @current, old wanted) }
-  claim if succeeds { Switcher.carry_out returned _ }
+  claim if succeeds { Switcher.carry_out returned _ } else { was_let_down() }
   claim identical(@current, if succeeds { some(old wanted) } else { none })
 
   claim counts_each_close(old @wear_file, @wear_file)
@@ -137,7 +144,7 @@ fn Switcher.move_to(edit self, take wanted: Routing) {
     every Device.send(earlier) returned _ { is_needed(earlier, old @current, old wanted) }
   }
 
-  // After a failure or a restart, whatever was left on the link has time to arrive first.
+  claim never uses Timer except [Switcher.carry_out, Switcher.carry_out_blindly]
   claim before Device.send(_) {
     old @current is not none or has_waited(old @layout.command_time)
   }
@@ -145,8 +152,14 @@ fn Switcher.move_to(edit self, take wanted: Routing) {
   proof history.a_plan_can_follow(@taken, @current, wanted)
   proof history.a_plan_settles(@taken, @current, wanted)
   steps = plan.plan(@current, wanted)
-  @forget()
-  @carry_out(steps, has_just_answered: false)
+  if @current.take() is none {
+    // There's no point in waiting if the matrix may be another script's.
+    @folder.fail_if_lock_is_replaced()
+    @carry_out_blindly(steps)
+  } else {
+    @carry_out(steps)
+  }
+
   @current = wanted
 }
 
@@ -158,7 +171,7 @@ fn Switcher.make_move(edit self, move: Move) {
   // The history starts again, as if the answer's relays had just been closed.
   @forget()
   @taken = proof_only(history.leading_to(move.from))
-  @carry_out(move.steps, has_just_answered: true)
+  @carry_out(move.steps)
   @go_by(move.expected)
 }
 
@@ -178,7 +191,22 @@ fn Switcher.go_by(edit self, closed: [Relay]) {
 
 fn Switcher.forget(edit self) { @current = none }
 
-fn Switcher.carry_out(edit self, steps: [Step], has_just_answered: Bool) {
+// With no answer to go by, a killed script or a failed call may have left a command on the link.
+// The wait for it has to come before the first write, or the commands of several would pile up.
+fn Switcher.carry_out_blindly(edit self, steps: [Step]) {
+  proved require can_follow(@taken, steps), @current is none
+
+  claim before Device.send(_) { has_waited(old @layout.command_time) }
+  claim before Switcher.carry_out(_, given) { given == steps and Timer.sleep.calls.size <= 1 }
+  claim never uses Timer except [Switcher.wait_for_link, Switcher.carry_out]
+  claim succeeds or was_let_down()
+  claim counts_each_close(old @wear_file, @wear_file)
+
+  if not steps.is_empty() { @wait_for_link() }
+  @carry_out(steps)
+}
+
+fn Switcher.carry_out(edit self, steps: [Step]) {
   // Any caller has to show that its steps join no sources, and has to forget what's connected.
   proved require can_follow(@taken, steps), @current is none
 
@@ -214,20 +242,11 @@ fn Switcher.carry_out(edit self, steps: [Step], has_just_answered: Bool) {
   claim before Switcher.settle(_) { link_is_clear(command_time) }
   claim if succeeds { link_is_clear(command_time) }
 
-  // A plan from an unknown state starts with `open_all`, and allows for that command.
-  claim before Device.send(_) {
-    has_just_answered or steps.first() != :send(:open_all) or has_waited(command_time)
-  }
-
   // It waits for nothing else.
   claim never uses Timer except [Switcher.send, Switcher.settle]
 
   // It gives up if the device, a wait or the wear folder lets it down, and for no other reason.
-  claim succeeds
-    or not all_went_well()
-    or WearFile.save failed _
-    or LockedFolder.fail_unless_lock_was_always_kept failed _
-    or LockedFolder.fail_unless_lock_is_in_place failed _
+  claim succeeds or was_let_down()
   claim if succeeds { WearFile.save never failed }
 
   // No relay closes, and no switch succeeds, once the lock is found to be lost.
@@ -246,7 +265,7 @@ fn Switcher.carry_out(edit self, steps: [Step], has_just_answered: Bool) {
     invariant (old @folder).has_kept_lock() or not @folder.has_kept_lock()
 
     match step {
-      :send(command) => @send(command, has_just_answered)
+      :send(command) => @send(command)
       :settle => @settle()
     }
   }
@@ -257,21 +276,19 @@ fn Switcher.carry_out(edit self, steps: [Step], has_just_answered: Bool) {
 
 // Writes a command, and waits until it has arrived. One wait for a whole batch wouldn't do, since a
 // script that's killed would leave the next one a queue of unknown length.
-fn Switcher.send(edit self, command: Command, has_just_answered: Bool) {
+fn Switcher.send(edit self, command: Command) {
   claim if succeeds { WearFile.save never failed }
   claim counts_each_close(old @wear_file, @wear_file)
   claim before Timer.sleep(time) { time == old @layout.command_time and time > 0s }
-  claim Timer.sleep.calls.size <= if command is :open_all { 2 } else { 1 }
-
-  // A killed script or a failed switch may have left a command on the link. This wait has to come
-  // before the write, or the commands of several such scripts would pile up.
-  if command is :open_all and not has_just_answered { @wait_for_link() }
+  claim Timer.sleep.calls.size <= 1
 
   if command is :close(relay) { @close(relay) } else { Device.send(command) }
   @wait_for_link()
 }
 
 fn Switcher.wait_for_link(edit self) {
+  claim before Timer.sleep(time) { time == old @layout.command_time and time > 0s }
+
   // Even a wait of zero fails once the task is canceled, which would hold back its opens.
   if @layout.command_time == 0s { return }
 
@@ -355,6 +372,13 @@ spec fn has_settled_since_each_command() -> Bool {
 
 spec fn all_went_well() -> Bool {
   Device.send never failed and every Timer.sleep(_) returned ending { ending == :woke }
+}
+
+spec fn was_let_down() -> Bool {
+  not all_went_well()
+    or WearFile.save failed _
+    or LockedFolder.fail_unless_lock_was_always_kept failed _
+    or LockedFolder.fail_unless_lock_is_in_place failed _
 }
 
 // A relay's count goes up by one for each close that the device took. One that failed may have

@@ -35,7 +35,7 @@ pub fn Switcher.begin(edit self, wanted: [Connection]) -> Transaction
   }
 
   claim if @layout.allows(wanted) {
-    succeeds or Switcher.carry_out failed _
+    succeeds or was_let_down()
   } else {
     fails Refusal and Switcher.carry_out never called and identical(@current, old @current)
   }
@@ -52,7 +52,7 @@ pub fn Switcher.begin(edit self, wanted: [Connection]) -> Transaction
 pub fn Switcher.commit(edit self, take transaction: Transaction)
     fails Refusal | DeviceError | Interrupted | io.Error uses Device, Timer, files {
   claim if succeeds { @has_just(old transaction.wanted) }
-  claim if @layout.allows(old transaction.wanted) { succeeds or Switcher.carry_out failed _ }
+  claim if @layout.allows(old transaction.wanted) { succeeds or was_let_down() }
   claim if (old self).has_just(old transaction.wanted) { Device.send never called }
 
   Transaction { wanted, .. } = take transaction
@@ -64,7 +64,7 @@ pub fn Switcher.commit(edit self, take transaction: Transaction)
 pub fn Switcher.roll_back(edit self, take transaction: Transaction)
     fails Refusal | DeviceError | Interrupted | io.Error uses Device, Timer, files {
   claim if succeeds { @has_just(old transaction.before) }
-  claim if @layout.allows(old transaction.before) { succeeds or Switcher.carry_out failed _ }
+  claim if @layout.allows(old transaction.before) { succeeds or was_let_down() }
   claim if (old self).has_just(old transaction.before) { Device.send never called }
 
   Transaction { before, .. } = take transaction

@@ -131,6 +131,14 @@ test "a script that loses its lock while it waits for the link leaves the next o
   expect Device.closed.keys() == [at(1, 16)]
 }
 
+test "a switch doesn't wait for the link once there's a new lock file" {
+  var switcher = start_timed()
+  io.save("wear/wear.lock", "")
+  began = Clock.monotonic()
+  expect switcher.switch_to([]) fails io.Error { reason: :changed, .. }
+  expect Clock.monotonic() == began and Device.commands.is_empty()
+}
+
 test "a script that's out of time opens every path with no command time, or in a cleanup" {
   command_time = each(0s, link_time)
   var switcher = start_timed(layout(command_time))
