@@ -36,8 +36,9 @@ fn DeviceFile.write(self, line: Str) {
   @file.add(line) catch e { fail DeviceError { reason: "{e}" } }
 }
 
-// `open_all` is the first command after a failure or a restart. It starts with a newline, or the
-// device would take it for the rest of a line that was cut short, and leave its relays closed.
+// `open_all` may be the first thing that's written after a failure or a restart. So it starts with
+// a newline, or the device could take it for the rest of a line that was cut short, and open
+// nothing.
 fn scpi_line(command: Command) -> Text {
   match command {
     :open_all => "\nROUT:OPEN:ALL\n"

@@ -1,6 +1,6 @@
 // Works out what a ReadbackSwitcher does between one answer from the matrix and the next.
 
-import ./history
+import ./proofs/history
 import ./plan { Step }
 import ./routing { Relay }
 

@@ -8,7 +8,7 @@ part connect, device, readback, readback_switcher, transaction, wear
 import grants
 import io
 import tasks
-import ./history { can_follow, has_settled_at }
+import ./proofs/history { can_follow, has_settled_at }
 import ./journal
 import ./layout
 import ./locked_folder { LockedFolder }

@@ -127,7 +127,7 @@ test "after any deadline, a restart has just the counts that the script had" {
     tasks.limit_waits(5ms * Sim.below(16), () => run_until_a_failure(edit switcher))
   })
 
-  // A disk that stalls for all of a cleanup's 5 s fails the second save too, so it takes a third.
+  // A disk that stalls for as_cleanup's whole 5 s fails the second save too, so it takes a third.
   if Clock.monotonic() - began >= 5s { switcher.record_replacement(path(3, 3)) }
   expect_a_restart_to_agree(switcher)
 }

@@ -63,7 +63,8 @@ test "a request for nothing sends no more once it has found a weld" {
   expect Device.lines == [question, open(1, 1), question]
 }
 
-test "a script that's out of time opens every path with no command time, or in a cleanup" {
+// README warns against `as_cleanup`, for its time limit, but older scripts use it.
+test "a script that's out of time opens every path with no command time, or in as_cleanup" {
   command_time = each(0s, 20ms)
   var switcher = start_readback(command_time: command_time)
   switcher.switch_to([path(1, 1)])

@@ -139,7 +139,8 @@ test "a switch doesn't wait for the link once there's a new lock file" {
   expect Clock.monotonic() == began and Device.commands.is_empty()
 }
 
-test "a script that's out of time opens every path with no command time, or in a cleanup" {
+// README warns against `as_cleanup`, for its time limit, but older scripts use it.
+test "a script that's out of time opens every path with no command time, or in as_cleanup" {
   command_time = each(0s, link_time)
   var switcher = start_timed(layout(command_time))
   switcher.switch_to(r1_on_first(4))

@@ -1,8 +1,8 @@
 // What's proved of every plan, in terms of a model of real relays that shares no code with the
 // planner.
 
-import ./plan { Step }
-import ./routing { Relay, Routing }
+import ../plan { Step }
+import ../routing { Relay, Routing }
 
 // Whether a relay is closed after the first `done` steps. `start` has those that were closed
 // before.

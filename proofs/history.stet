@@ -2,9 +2,9 @@
 //
 // A history is the steps that have been taken, and `start` is whatever was closed before them.
 
-import ./plan { Step }
-import ./proved { is_closed, may_conduct }
-import ./routing { Relay, Routing }
+import ../plan { Step }
+import ./plans { is_closed, may_conduct }
+import ../routing { Relay, Routing }
 
 // Just these relays are closed, and no other still conducts.
 pub spec fn has_settled_at(history: [Step], routing: Routing) -> Bool {
@@ -46,7 +46,7 @@ pub proof fn a_plan_can_follow(history: [Step], current: Routing?, wanted: Routi
     }
   } by {
     spec middle = closed_before(current, other, true)
-    proved.closes_only_onto_a_dead_column(middle, current, wanted)
+    plans.closes_only_onto_a_dead_column(middle, current, wanted)
     carries_on(start, history, middle, steps, done, other)
   }
 }
@@ -64,7 +64,7 @@ pub proof fn a_plan_settles(history: [Step], current: Routing?, wanted: Routing)
     }
   } by {
     spec middle = closed_before(current, relay, is_closed(start, history, history.size, relay))
-    proved.ends_at_what_was_wanted(middle, current, wanted)
+    plans.ends_at_what_was_wanted(middle, current, wanted)
     carries_on(start, history, middle, steps, steps.size, relay)
   }
 }
@@ -94,7 +94,7 @@ pub proof fn a_dead_column_can_close(closed: [Relay], opening: [Relay], closing:
       }
     }
   } by {
-    proved.why_it_conducts(start, history + steps, history.size + done, other)
+    plans.why_it_conducts(start, history + steps, history.size + done, other)
   }
 }
 
