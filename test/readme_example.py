@@ -7,7 +7,7 @@ import tempfile
 from app import App, examples
 from matrix import OPEN_ALL, QUESTION, Matrix
 
-script, _, tests = examples
+_, script, tests = examples
 matrix = Matrix()
 
 
