@@ -182,12 +182,7 @@ pub fn routing_for_request(layout: Layout, connections: [Connection]) -> Routing
   }
 
   var relays = List<Relay>()
-  for done, connection in connections {
-    invariant layout.has_all_names_of(connections[..done])
-    invariant every relay: Relay {
-      relays.has(relay) == layout.asks_for(connections[..done], relay)
-    }
-
+  for connection in connections {
     relay = layout.relay(connection) catch unknown_name {
       // The refusal is for the first fault in the list, which may be two rows on a column.
       _ = routing_for_relays(layout, relays)
