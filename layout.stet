@@ -278,8 +278,11 @@ pub spec fn Layout.has_relay(self, relay: Relay) -> Bool {
 }
 
 pub spec fn Layout.can_keep(self, closed: [Relay]) -> Bool {
-  every a in closed {
-    @has_relay(a) and every b in closed { a.column != b.column or a.row == b.row }
+  every a: Relay {
+    if closed.has(a) {
+      @has_relay(a)
+        and every b: Relay { not closed.has(b) or a.column != b.column or a.row == b.row }
+    }
   }
 }
 

@@ -269,7 +269,7 @@ fn ReadbackSwitcher.make_paths(edit self, kept: Routing, wanted: Routing) {
   }
 
   claim if succeeds {
-    if every relay: Relay { kept.has(relay) == wanted.has(relay) } {
+    if wanted.without(kept).is_empty() {
       Device.send never called and Readback.ask never called
     } else {
       has_asked_since_each_command() and has_said_just(wanted)
@@ -278,7 +278,7 @@ fn ReadbackSwitcher.make_paths(edit self, kept: Routing, wanted: Routing) {
 
   closing = Move.close_the_rest(kept.relays(), wanted.relays())
   prove every relay: Relay { closing.expected.has(relay) == wanted.has(relay) }
-  prove closing.steps.is_empty() == every relay: Relay { kept.has(relay) == wanted.has(relay) }
+  prove closing.steps.is_empty() == wanted.without(kept).is_empty()
   prove @switcher.layout.can_keep(closing.expected)
   @move_and_check(closing)
 }
@@ -296,7 +296,12 @@ fn ReadbackSwitcher.move_and_check(edit self, move: Move) {
 
   claim before Readback.ask() { has_settled_since_each_command() }
   claim if succeeds { ReadbackSwitcher.ask never failed }
-  claim if move.steps.is_empty() { Device.send never called and Readback.ask never called }
+  claim before Device.send(_) { not move.steps.is_empty() }
+  claim before Readback.ask() { not move.steps.is_empty() }
+  claim if succeeds and move.steps.is_empty() {
+    Device.send.calls.size == 0 and Readback.ask.calls.size == 0
+  }
+
   claim if succeeds {
     has_settled_since_each_command()
       and has_asked_since_each_command()
