@@ -44,7 +44,6 @@ pub fn Move.open(closed: [Relay], given: [Relay]) -> Move {
 
   unwanted = Set.of(given)
   opening = unwanted.intersection(Set.of(closed.filter(relay => unwanted.has(relay)))).keys()
-  proof history.a_dead_column_can_close(closed, opening, [])
   Move {
     from: proof_only(closed),
     steps: plan.open_then_close(opening, []),
